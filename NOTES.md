@@ -1,0 +1,19 @@
+# Notes
+
+## Open questions
+- SPEC.md asks for "a move count to beat" but makes no claim about the shortest solution. So a
+  count may now and then be one that can be matched and not beaten. Matching is reported as its own
+  result, and any finish opens the next level.
+
+## Rules that must always hold
+1. When I press an arrow, every robot steps one square that way, unless a wall is in its way.
+   Another robot never is.
+2. There are always twelve robots. Those that meet stay together, and a stack shows how many it
+   holds.
+3. Every maze that I'm offered has been solved, and the count to beat is that solution's length.
+4. Wherever I've got the robots to, there's a hint, and following hints finishes the puzzle without
+   ever coming back to a position.
+5. Undo takes back exactly my last move, restart takes back all of them, and my move count is the
+   number of moves that led to what I see.
+6. The screen shows the whole maze as it really is: a wall that I see stops a robot, and nothing
+   else does.
