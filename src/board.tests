@@ -1,0 +1,19 @@
+import ./helpers { hook }
+
+test "a maze is drawn with joined walls" {
+  var frame = Frame.new((13, 5))
+  draw_maze(edit frame, hook(), Layout.fit(hook(), 13, 5) else panic("it fits"), 0)
+  expect frame.text().lines() == [
+    "▄▄▄▄▄▄▄▄▄▄▄▄▄",
+    "█           █",
+    "█▄▄▄▄▄▄▄▄   █",
+    "█           █",
+    "█▄▄▄▄▄▄▄▄▄▄▄█",
+  ]
+}
+
+test "a maze grows to fill its space, and is never cut off" {
+  expect Layout.fit(hook(), 80, 21) == Layout { left: 0, top: 0, pitch_x: 26, pitch_y: 10 }
+  expect Layout.fit(hook(), 12, 5) is none
+  expect Layout.fit(hook(), 13, 4) is none
+}
