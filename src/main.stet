@@ -3,9 +3,11 @@
 // Runs the puzzle on the terminal until the player quits.
 import cli
 import io
+import random
 import screen_io { ScreenIo }
 import terminal
 import extra/term_ui as ui
+import ./carve
 import ./maze { Maze }
 import ./view
 
@@ -30,7 +32,8 @@ fn run_on_screen(edit shown: Maze) -> ui.Ending {
 
 fn main() -> u8 {
   _ = cli.read<Options>("gather") catch e { return cli.report(e) }
-  var shown = Maze.new(6, 4)
+  var rng = random.new(Random.bytes(8).load_le64(0))
+  var shown = carve.random_maze(edit rng, 9, 5, :garden)
   ending = run_on_screen(edit shown) catch e {
     return io.report(1, "gather: can't use the terminal: {e}")
   }
