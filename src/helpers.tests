@@ -1,5 +1,7 @@
 // Helpers that several test files share.
+import arrays
 import ./maze { Maze, Square }
+import ./robots { Robots, robot_count }
 
 pub fn at(column: Int, row: Int) -> Square { Square { column, row } }
 
@@ -23,4 +25,9 @@ pub fn hook() -> Maze {
     "|     |",
     "+-+-+-+",
   ])
+}
+
+// Deals the twelve robots out over these squares.
+pub fn robots_on(squares: [Square]) -> Robots {
+  Robots { squares: arrays.filled_by(robot => squares[robot % squares.size]) }
 }

@@ -1,0 +1,58 @@
+// Where the twelve robots stand, and how they move. A stack is just the robots that share a square.
+import arrays
+import random { Rng }
+import ./maze { Direction, Maze, Square }
+
+pub const robot_count = 12
+
+pub data Robots { squares: [Square; robot_count] }
+
+// `leader` is the lowest number among the stack's robots.
+pub data Stack { square: Square, leader: Size, count: Size }
+
+// Puts each robot on a square of its own.
+pub fn Robots.scattered(edit rng: Rng, ground: Maze) -> Robots {
+  require ground.columns * ground.rows >= robot_count
+
+  chosen = rng.sample(ground.squares(), robot_count)
+  Robots { squares: arrays.filled_by(robot => chosen[robot]) }
+}
+
+pub fn Robots.are_in(self, ground: Maze) -> Bool { @squares.all(square => ground.has(square)) }
+
+pub fn Robots.are_gathered(self) -> Bool {
+  claim result == every a in @squares {
+    every b in @squares { a == b }
+  }
+
+  @squares.all(square => square == @squares[0])
+}
+
+pub fn Robots.moved(self, ground: Maze, direction: Direction) -> Robots {
+  // Each robot goes where it would if it were alone, so none ever blocks another.
+  claim every robot in 0..robot_count {
+    result.squares[robot] == ground.step(@squares[robot], direction)
+  }
+
+  // A stack never splits, and nobody leaves the maze.
+  claim every a in 0..robot_count {
+    every b in 0..robot_count {
+      if @squares[a] == @squares[b] { result.squares[a] == result.squares[b] }
+    }
+  }
+
+  claim if @are_in(ground) { result.are_in(ground) }
+
+  Robots { squares: arrays.map(@squares, square => ground.step(square, direction)) }
+}
+
+pub fn Robots.stacks(self) -> List<Stack> {
+  var stacks = List<Stack>()
+  for leader, square in @squares {
+    if not @squares[..leader].has(square) {
+      stacks.push(Stack { square, leader, count: @squares.count(other => other == square) })
+    }
+  }
+
+  stacks
+}
