@@ -12,11 +12,11 @@ type Row = Int where 0 <= it < max_rows
 // (0, 0) is the top left.
 pub data Square { column: Column, row: Row }
 
-pub table Direction | across: Int | along: Int {
-  left              | -1          | 0
-  right             | 1           | 0
-  up                | 0           | -1
-  down              | 0           | 1
+pub table Direction | across: Int | along: Int | opposite: Direction {
+  left              | -1          | 0          | :right
+  right             | 1           | 0          | :left
+  up                | 0           | -1         | :down
+  down              | 0           | 1          | :up
 }
 
 // Each square holds its right and bottom sides, so a wall is stored once and blocks both ways.
@@ -37,6 +37,8 @@ pub fn Maze.has(self, square: Square) -> Bool { square.column < @columns and squ
 
 // Lists the squares in reading order.
 pub fn Maze.squares(self) -> List<Square> {
+  claim every square: Square { result.has(square) == @has(square) }
+
   var squares = List<Square>()
   for row in 0..@rows {
     for column in 0..@columns { squares.push(Square { column, row }) }
@@ -98,5 +100,5 @@ pub proof fn steps_can_be_retraced(maze: Maze, square: Square, direction: Direct
   require maze.has(square)
 
   claim maze.has_wall(square, direction)
-    or Direction.all.any(back => maze.step(maze.step(square, direction), back) == square)
+    or maze.step(maze.step(square, direction), direction.opposite) == square
 }
