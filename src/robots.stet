@@ -46,6 +46,14 @@ pub fn Robots.moved(self, ground: Maze, direction: Direction) -> Robots {
   Robots { squares: arrays.map(@squares, square => ground.step(square, direction)) }
 }
 
+// Where the robots stand after these moves.
+pub spec fn Robots.after(self, ground: Maze, moves: [Direction]) -> Robots {
+  claim if @are_in(ground) { result.are_in(ground) }
+
+  last = moves.last() else return self
+  @after(ground, moves[..moves.size - 1]).moved(ground, last)
+}
+
 pub fn Robots.stacks(self) -> List<Stack> {
   var stacks = List<Stack>()
   for leader, square in @squares {
