@@ -1,0 +1,29 @@
+// A maze with its robots. The only way to make one is to solve it.
+import ./gaps { Gaps }
+import ./hints
+import ./maze { Direction, Maze }
+import ./robots { Robots }
+
+// The gaps are frozen because the screen's event loop copies the whole state at each key.
+pub type Puzzle {
+  pub readonly gaps: Frozen<Gaps>,
+  pub readonly start: Robots,
+  pub readonly solution: List<Direction>,
+}
+  claim @start.are_in(@gaps.maze)
+  claim @start.after(@gaps.maze, @solution).are_gathered()
+
+// Returns none if the maze has two squares whose robots could never meet.
+pub fn Puzzle.solved(take ground: Maze, start: Robots) -> Puzzle? {
+  require start.are_in(ground)
+
+  gaps = try Gaps.measure(ground)
+  solution = hints.solve(gaps, start)
+  Puzzle { gaps: Frozen.of(gaps), start, solution }
+}
+
+pub fn Puzzle.count_to_beat(self) -> Size {
+  claim result == @solution.size
+
+  @solution.size
+}
