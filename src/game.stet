@@ -1,0 +1,85 @@
+// One attempt at a puzzle: the moves so far, and where they've left the robots.
+import ./hints
+import ./maze { Direction }
+import ./puzzle { Puzzle }
+import ./robots { Robots }
+
+pub type Game {
+  pub readonly puzzle: Puzzle,
+  pub readonly moves: List<Direction>,
+  pub readonly robots: Robots,
+}
+  // The moves that are counted are exactly those that lead to what the player sees.
+  claim @robots == @puzzle.start.after(@puzzle.gaps.maze, @moves)
+
+pub type Outcome = beaten | matched | over
+
+pub fn Game.new(take offered: Puzzle) -> Game {
+  claim identical(result.puzzle, offered) and result.moves.is_empty()
+
+  Game { robots: offered.start, puzzle: offered, moves: [] }
+}
+
+// Returns whether the move counted. It doesn't if the puzzle is finished, or walls stop everyone.
+pub fn Game.move(edit self, way: Direction) -> Bool {
+  spec before = old @robots
+  claim result
+    == (not before.are_gathered()
+      and any square in before.squares { not @puzzle.gaps.maze.has_wall(square, way) })
+  claim @moves == if result { old @moves + [way] } else { old @moves }
+  claim @robots == if before.are_gathered() { before } else { before.moved(@puzzle.gaps.maze, way) }
+  claim identical(@puzzle, old @puzzle)
+
+  next = @robots.moved(@puzzle.gaps.maze, way)
+  if @robots.are_gathered() or next == @robots { return false }
+  @moves.push(way)
+  @robots = next
+  true
+}
+
+pub fn Game.undo(edit self) {
+  claim @moves == (old @moves)[..max(old @moves.size - 1, 0)]
+  claim identical(@puzzle, old @puzzle)
+
+  // A merge forgets where its robots came from, so the remaining moves are played again.
+  _ = @moves.pop()
+  @robots = replay(@puzzle, @moves)
+}
+
+fn replay(played: Puzzle, moves: [Direction]) -> Robots {
+  claim result == played.start.after(played.gaps.maze, moves)
+
+  var walked = played.start
+  for done, way in moves {
+    invariant walked == played.start.after(played.gaps.maze, moves[..done])
+
+    walked = walked.moved(played.gaps.maze, way)
+  }
+
+  walked
+}
+
+pub fn Game.restart(edit self) {
+  claim @moves.is_empty() and @robots == @puzzle.start
+  claim identical(@puzzle, old @puzzle)
+
+  @moves.clear()
+  @robots = @puzzle.start
+}
+
+pub fn Game.hint(self) -> Direction? {
+  claim never panics
+  claim result == hints.hint(@puzzle.gaps, @robots)
+
+  hints.hint(@puzzle.gaps, @robots)
+}
+
+// How many hints it would take to finish from here.
+pub fn Game.hints_to_finish(self) -> Size { hints.solve(@puzzle.gaps, @robots).size }
+
+// Returns none until the robots are gathered.
+pub fn Game.outcome(self) -> Outcome? {
+  if not @robots.are_gathered() { return none }
+  to_beat = @puzzle.count_to_beat()
+  if @moves.size < to_beat { :beaten } else if @moves.size == to_beat { :matched } else { :over }
+}
