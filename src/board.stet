@@ -1,7 +1,9 @@
-// Draws a maze as large as its part of the screen allows.
+// Draws a maze and its robots, as large as its part of the screen allows.
 import extra/tui { Color, Frame, Style }
 import ./maze { Maze, Square }
 import ./palette
+import ./robots { Robots }
+import ./sprites
 
 // The smallest square, with one of its walls, has room for the three characters of "×12".
 const min_pitch_x = 4
@@ -78,4 +80,20 @@ fn wall_glyph(shown: Maze, layout: Layout, across: Int, down: Int) -> Str {
 fn has_wall_beyond_corner(shown: Maze, square: Square) -> Bool {
   shown.has_wall(shown.step(square, :right), :down)
     or shown.has_wall(shown.step(square, :down), :right)
+}
+
+pub fn draw_robots(edit frame: Frame, shown: Maze, layout: Layout, standing: Robots) {
+  for stack in standing.stacks() {
+    (x, y) = layout.corner(stack.square)
+    (width, height) = (layout.pitch_x - 1, layout.pitch_y - 1)
+    sprites.draw(
+      edit frame,
+      stack,
+      x + 1,
+      y + 1,
+      width,
+      height,
+      (at_x, at_y) => layout.floor_at(shown, at_x, at_y),
+    )
+  }
 }

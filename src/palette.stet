@@ -3,6 +3,7 @@ import extra/tui { Color }
 
 pub const night = Color.rgb(14, 14, 26)
 pub const floors = [Color.rgb(20, 20, 36), Color.rgb(31, 31, 52)]
+pub const gold = Color.rgb(255, 208, 64)
 
 // Returns a hue of the color wheel, with channels that run from `low` to `high`.
 pub fn rainbow(degrees: Int, low: u8, high: u8) -> Color {
