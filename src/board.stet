@@ -1,5 +1,6 @@
 // Draws a maze and its robots, as large as its part of the screen allows.
 import extra/tui { Color, Frame, Style }
+import ./levels { Room }
 import ./maze { Maze, Square }
 import ./palette
 import ./robots { Robots }
@@ -8,6 +9,11 @@ import ./sprites
 // The smallest square, with one of its walls, has room for the three characters of "×12".
 const min_pitch_x = 4
 const min_pitch_y = 2
+
+// Returns the largest maze that fits in a space of this size.
+pub fn room_in(width: Int, height: Int) -> Room {
+  Room { columns: (width - 1) / min_pitch_x, rows: (height - 1) / min_pitch_y }
+}
 
 // Where a maze is on the screen. A pitch is the distance from one wall to the next.
 pub data Layout { left: Int, top: Int, pitch_x: Int, pitch_y: Int }

@@ -3,12 +3,10 @@
 // Runs the puzzle on the terminal until the player quits.
 import cli
 import io
-import random
 import screen_io { ScreenIo }
 import terminal
 import extra/term_ui as ui
-import ./carve
-import ./maze { Maze }
+import ./app { App }
 import ./view
 
 // Every robot obeys the same arrow key. Use the walls to bring all twelve together on one square.
@@ -18,11 +16,15 @@ data Options is cli.Cli {}
 const time_to_stop = 5s
 
 // Takes over the terminal, runs the view until it ends, and then puts the terminal back.
-fn run_on_screen(edit shown: Maze) -> ui.Ending {
+fn play(seed: u64) -> ui.Ending {
   (ending, received) = terminal.full_screen(time_to_stop, screen => with ScreenIo = screen.io() {
-    ui.run(edit shown, (edit draft, edit provider) => with ui.View = edit provider {
-      view.show(draft)
-    })
+    (width, height) = screen.size()
+    var state = App.new(seed, 1, view.room_in(width, height))
+    ui.run(
+      edit state,
+      ui.Options { uses_mouse: false },
+      (edit draft, edit provider) => with ui.View = edit provider { view.show(edit draft) },
+    )
   })
 
   // If a signal stopped the program, it exits by that signal once main has returned.
@@ -32,9 +34,7 @@ fn run_on_screen(edit shown: Maze) -> ui.Ending {
 
 fn main() -> u8 {
   _ = cli.read<Options>("gather") catch e { return cli.report(e) }
-  var rng = random.new(Random.bytes(8).load_le64(0))
-  var shown = carve.random_maze(edit rng, 9, 5, :garden)
-  ending = run_on_screen(edit shown) catch e {
+  ending = play(Random.bytes(8).load_le64(0)) catch e {
     return io.report(1, "gather: can't use the terminal: {e}")
   }
 

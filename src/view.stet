@@ -1,14 +1,118 @@
 // What the screen shows, and what each key does.
 import extra/term_ui as ui
+import extra/tui { Color, Frame, Key, Run, Style }
+import ./app { App }
 import ./board { Layout }
-import ./maze { Maze }
+import ./game { Game }
+import ./levels { Room }
+import ./maze { Direction }
+import ./palette
 
-pub fn show(shown: Maze) {
-  ui.canvas((edit frame) => {
-    layout = Layout.fit(shown, frame.columns, frame.rows) else return
-    board.draw_maze(edit frame, shown, layout, 180)
+// The score is above the maze, and a message and the keys are below it.
+const lines_of_text = 3
+
+table arrow_key(way: Direction) -> Key {
+  :left  => :left
+  :right => :right
+  :up    => :up
+  :down  => :down
+}
+
+// Returns the largest maze that a terminal of this size can show.
+pub fn room_in(width: Int, height: Int) -> Room { board.room_in(width, height - lines_of_text) }
+
+pub fn show(edit state: App) {
+  ui.with_size((width, height) => {
+    layout = Layout.fit(state.game.puzzle.gaps.maze, width, max(height - lines_of_text, 0))
+    if ui.is_pressed(:char('q')) { ui.quit() }
+
+    // Nobody should make moves that they can't see.
+    if layout is not none { handle_play_keys(edit state) }
+    ui.canvas((edit frame) => draw(edit frame, state))
   })
+}
 
-  if ui.is_pressed(:char('q'), help: "quit") { ui.quit() }
-  ui.key_help()
+fn handle_play_keys(edit state: App) {
+  for way in Direction.all {
+    if ui.is_pressed(arrow_key(way)) { state.move(way) }
+  }
+
+  if ui.is_pressed(:char('u')) or ui.is_pressed(:backspace) { state.undo() }
+  if ui.is_pressed(:char('r')) { state.restart() }
+}
+
+fn draw(edit frame: Frame, state: App) {
+  blank = " ".repeat(frame.columns)
+  for line in 0..frame.rows {
+    frame.put(0, line, blank, Style { background: palette.night })
+  }
+
+  ground = state.game.puzzle.gaps.maze
+  fitted = Layout.fit(ground, frame.columns, max(frame.rows - lines_of_text, 0))
+    else return draw_too_small(edit frame)
+  layout = Layout { ..fitted, top: fitted.top + 1 }
+  board.draw_maze(edit frame, ground, layout, wall_hue(state))
+  board.draw_robots(edit frame, ground, layout, state.game.robots)
+
+  put_centered(edit frame, 0, score(state))
+  put_centered(edit frame, frame.rows - 2, [message(state)])
+  put_centered(edit frame, frame.rows - 1, key_list())
+}
+
+fn draw_too_small(edit frame: Frame) {
+  lines = ["This maze needs a larger window.", "q quits."]
+  for index, line in lines {
+    put_centered(edit frame, frame.rows / 2 - 1 + index, [bold(line, palette.text)])
+  }
+}
+
+// Each level's walls have their own colors.
+fn wall_hue(state: App) -> Int { 110 + state.level % 360 * 67 }
+
+fn score(state: App) -> List<Run> {
+  (made, to_beat) = (state.game.moves.size, state.game.puzzle.count_to_beat())
+  [
+    plain("Level "),
+    bold("{state.level}", palette.text),
+    plain("   Moves "),
+    bold("{made}", if made > to_beat { palette.warning } else { palette.text }),
+    plain("   To beat "),
+    bold("{to_beat}", palette.gold),
+    plain("   Stacks "),
+    bold("{state.game.robots.stacks().size}", palette.text),
+  ]
+}
+
+fn message(state: App) -> Run {
+  if verdict(state.game) is some(words) { return bold(words, palette.gold) }
+  plain("Use the walls to bring all twelve robots together on one square.")
+}
+
+fn verdict(played: Game) -> Text? {
+  (made, to_beat) = (played.moves.size, played.puzzle.count_to_beat())
+  comparison = match try played.outcome() {
+    :beaten => "You beat the count by {to_beat - made}!"
+    :matched => "You matched the count."
+    :over => "That's {made - to_beat} over the count."
+  }
+
+  "Gathered in {made.with_noun("move", "moves")}! {comparison}"
+}
+
+fn key_list() -> List<Run> {
+  keys = [("←↑↓→", "move"), ("u", "undo"), ("r", "restart"), ("q", "quit")]
+  keys.flat_map(((key, action)) => [bold(" {key}", palette.text), plain(" {action} ")])
+}
+
+fn plain(text: Str) -> Run {
+  Run { text, style: Style { color: palette.muted, background: palette.night } }
+}
+
+fn bold(text: Str, color: Color) -> Run {
+  Run { text, style: Style { color, background: palette.night, bold: true } }
+}
+
+// A line that's too long loses its end, and not its start.
+fn put_centered(edit frame: Frame, line: Int, runs: [Run]) {
+  frame.put_row(max((frame.columns - tui.row_width(runs)) / 2, 0), line, runs)
 }

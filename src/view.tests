@@ -1,0 +1,72 @@
+// A Session runs the view with no terminal.
+
+const right = "\x1b[C"
+
+table arrow_bytes(way: Direction) -> Str {
+  :up    => "\x1b[A"
+  :down  => "\x1b[B"
+  :right => "\x1b[C"
+  :left  => "\x1b[D"
+}
+
+type Player { state: App, session: ui.Session }
+
+fn Player.new(level: levels.Level = 1, size: (Int, Int) = (80, 24), seed: u64 = 1) -> Player {
+  Player { state: App.new(seed, level, room_in(size.0, size.1)), session: ui.Session.new(size) }
+}
+
+// Returns the text on the screen after these keys are typed.
+fn Player.press(edit self, keys: Str) -> ignorable Text {
+  @session.send_keys(keys)
+  @session.render((edit provider) => with ui.View = edit provider { show(edit @state) }).text()
+}
+
+fn Player.solution_keys(self) -> Text {
+  @state.game.puzzle.solution.map(way => arrow_bytes(way)).join("")
+}
+
+test "a new puzzle shows twelve robots, the score and the keys" {
+  var player = Player.new()
+  screen = player.press("")
+  expect screen.count("╰─╯") == 12
+  expect screen.contains("Level 1   Moves 0   To beat 10   Stacks 12")
+  expect screen.contains("u undo  r restart")
+}
+
+test "each arrow moves the robots its way" {
+  way = each(Direction.all)
+  var player = Player.new()
+  expect player.press(arrow_bytes(way)).contains("Moves 1") and player.state.game.moves == [way]
+}
+
+test "undo and restart bring back earlier screens" {
+  var player = Player.new()
+  start = player.press("")
+  after_one = player.press(right)
+  expect player.press(right) != after_one
+  expect player.press(each("u", "\x7f")) == after_one
+  expect player.press("{right}r") == start
+  expect player.press("u") == start
+}
+
+test "a finish is compared with the count to beat" {
+  var player = Player.new()
+  screen = player.press(player.solution_keys())
+  expect screen.contains("Gathered in 10 moves! You matched the count.") and screen.contains("×12")
+}
+
+test "a window that's too small says so, and takes no moves until it grows" {
+  var player = Player.new()
+  start = player.press("")
+  player.session.resize((40, 8))
+  expect player.press(right).contains("needs a larger window")
+  player.session.resize((80, 24))
+  expect player.press("") == start
+}
+
+test "a screen of any size can be drawn, and q quits it" (width: u8, height: u8) {
+  var player = Player.new(size: (Int(width), Int(height)))
+  player.press("")
+  player.press("q")
+  expect player.session.has_quit()
+}
