@@ -1,7 +1,7 @@
 // Draws a maze and its robots, as large as its part of the screen allows.
 import extra/tui { Color, Frame, Style }
 import ./levels { Room }
-import ./maze { Maze, Square }
+import ./maze { Direction, Maze, Square }
 import ./palette
 import ./robots { Robots }
 import ./sprites
@@ -100,6 +100,34 @@ pub fn draw_robots(edit frame: Frame, shown: Maze, layout: Layout, standing: Rob
       width,
       height,
       (at_x, at_y) => layout.floor_at(shown, at_x, at_y),
+    )
+  }
+}
+
+pub table arrow(way: Direction) -> Str {
+  :left  => "←"
+  :right => "→"
+  :up    => "↑"
+  :down  => "↓"
+}
+
+// Puts an arrow in the doorway of each stack that would move this way.
+pub fn draw_arrows(
+  edit frame: Frame,
+  shown: Maze,
+  layout: Layout,
+  standing: Robots,
+  way: Direction,
+) {
+  style = Style { color: palette.gold, background: palette.night, reverse: true, bold: true }
+  for stack in standing.stacks() {
+    if shown.has_wall(stack.square, way) { continue }
+    (x, y) = layout.corner(stack.square)
+    frame.put(
+      x + ((1 + way.across) * layout.pitch_x + 1) / 2,
+      y + ((1 + way.along) * layout.pitch_y + 1) / 2,
+      arrow(way),
+      style,
     )
   }
 }

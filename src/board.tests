@@ -31,3 +31,18 @@ test "stacks are drawn on their squares" {
     "█▄▄▄▄▄▄▄▄▄▄▄█",
   ]
 }
+
+test "an arrow marks the doorway of each stack that can move" {
+  var frame = Frame.new((13, 5))
+  layout = Layout.fit(hook(), 13, 5) else panic("it fits")
+  standing = robots_on([at(0, 0), at(2, 0)])
+  draw_maze(edit frame, hook(), layout, 0)
+  for way in Direction.all { draw_arrows(edit frame, hook(), layout, standing, way) }
+  expect frame.text().lines() == [
+    "▄▄▄▄▄▄▄▄▄▄▄▄▄",
+    "█   →   ←   █",
+    "█▄▄▄▄▄▄▄▄ ↓ █",
+    "█           █",
+    "█▄▄▄▄▄▄▄▄▄▄▄█",
+  ]
+}

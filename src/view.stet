@@ -39,6 +39,7 @@ fn handle_play_keys(edit state: App) {
 
   if ui.is_pressed(:char('u')) or ui.is_pressed(:backspace) { state.undo() }
   if ui.is_pressed(:char('r')) { state.restart() }
+  if ui.is_pressed(:char('h')) { state.ask_for_hint() }
 }
 
 fn draw(edit frame: Frame, state: App) {
@@ -53,6 +54,9 @@ fn draw(edit frame: Frame, state: App) {
   layout = Layout { ..fitted, top: fitted.top + 1 }
   board.draw_maze(edit frame, ground, layout, wall_hue(state))
   board.draw_robots(edit frame, ground, layout, state.game.robots)
+  if state.hint is some(hint) {
+    board.draw_arrows(edit frame, ground, layout, state.game.robots, hint.way)
+  }
 
   put_centered(edit frame, 0, score(state))
   put_centered(edit frame, frame.rows - 2, [message(state)])
@@ -85,6 +89,14 @@ fn score(state: App) -> List<Run> {
 
 fn message(state: App) -> Run {
   if verdict(state.game) is some(words) { return bold(words, palette.gold) }
+  if state.hint is some(hint) {
+    remaining = hint.moves_left.with_noun("move", "moves")
+    return bold(
+      "Hint: {hint.way.name} {board.arrow(hint.way)}  (h plays it, and hints finish in {remaining})",
+      palette.gold,
+    )
+  }
+
   plain("Use the walls to bring all twelve robots together on one square.")
 }
 
@@ -100,7 +112,7 @@ fn verdict(played: Game) -> Text? {
 }
 
 fn key_list() -> List<Run> {
-  keys = [("←↑↓→", "move"), ("u", "undo"), ("r", "restart"), ("q", "quit")]
+  keys = [("←↑↓→", "move"), ("u", "undo"), ("r", "restart"), ("h", "hint"), ("q", "quit")]
   keys.flat_map(((key, action)) => [bold(" {key}", palette.text), plain(" {action} ")])
 }
 

@@ -70,3 +70,33 @@ test "a screen of any size can be drawn, and q quits it" (width: u8, height: u8)
   player.press("q")
   expect player.session.has_quit()
 }
+
+fn hinted_way(screen: Str) -> Direction? {
+  Direction.all.first_where(way => screen.contains("Hint: {way.name}"))
+}
+
+test "a hint is shown without moving, and asking again plays it" {
+  var player = Player.new()
+  screen = player.press("h")
+  expect screen.contains("Moves 0") and screen.contains("hints finish in 10 moves")
+  way = hinted_way(screen) else panic("there's no hint")
+  expect hinted_way(player.press("h")) is none and player.state.game.moves == [way]
+}
+
+test "a hint goes away when the robots move" {
+  var player = Player.new()
+  expect hinted_way(player.press("{right}h")) is not none
+  expect hinted_way(player.press(each(right, "u", "r"))) is none
+}
+
+test "after wandering, the hints on the screen count down to a finish" (wandering: [Direction; 8]) {
+  var player = Player.new(size: (40, 12))
+  player.press(wandering.map(way => arrow_bytes(way)).join(""))
+  for left in reverse 1..=player.state.game.hints_to_finish() {
+    way = hinted_way(player.press("h")) else panic("there's no hint")
+    expect player.state.hint?.moves_left == left
+    player.press(arrow_bytes(way))
+  }
+
+  expect player.press("h").contains("Gathered in")
+}
