@@ -7,6 +7,9 @@ import ./robots { Robots }
 
 pub type Level = Int where it >= 1
 
+// Every later level has the same plan as this one.
+pub const hardest_level = 14
+
 // The most columns and rows of squares that the screen can show.
 pub data Room { columns: Int, rows: Int }
 

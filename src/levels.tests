@@ -8,7 +8,7 @@ fn puzzle_from(seed: Int, level: Level, room: Room) -> Puzzle {
 }
 
 test "every level offers twelve separate robots, and a solution that gathers them" {
-  offered = puzzle_from(7, each(1..=14), plenty)
+  offered = puzzle_from(7, each(1..=hardest_level), plenty)
   var walked = offered.start
   for way in offered.solution {
     expect walked.stacks().size > 1
@@ -19,7 +19,8 @@ test "every level offers twelve separate robots, and a solution that gathers the
 }
 
 test "the count to beat rises from level to level" {
-  counts = List.filled_by(14, passed => puzzle_from(1, passed + 1, plenty).count_to_beat())
+  counts =
+    List.filled_by(hardest_level, passed => puzzle_from(1, passed + 1, plenty).count_to_beat())
   for i in 1..counts.size { expect counts[i - 1] < counts[i] }
 }
 
@@ -36,3 +37,5 @@ test "each maze is a new one" {
   first = fresh_puzzle(edit rng, 1, plenty)
   expect fresh_puzzle(edit rng, 1, plenty).gaps.maze != first.gaps.maze
 }
+
+expect plan(hardest_level - 1) != plan(hardest_level) and plan(hardest_level) == plan(1000)

@@ -7,19 +7,27 @@ import screen_io { ScreenIo }
 import terminal
 import extra/term_ui as ui
 import ./app { App }
+import ./levels { Level }
 import ./view
 
 // Every robot obeys the same arrow key. Use the walls to bring all twelve together on one square.
-data Options is cli.Cli {}
+data Options {
+  level: FirstLevel = 1,  // start at this level, from 1 to 14
+  seed: u64?,             // get the same mazes each time
+}
+
+Options is cli.Cli { level as "--level N", seed as "--seed N" }
+
+type FirstLevel = Int where 1 <= it <= levels.hardest_level
 
 // How long the program has to finish after a signal such as SIGTERM.
 const time_to_stop = 5s
 
 // Takes over the terminal, runs the view until it ends, and then puts the terminal back.
-fn play(seed: u64) -> ui.Ending {
+fn play(seed: u64, level: Level) -> ui.Ending {
   (ending, received) = terminal.full_screen(time_to_stop, screen => with ScreenIo = screen.io() {
     (width, height) = screen.size()
-    var state = App.new(seed, 1, view.room_in(width, height))
+    var state = App.new(seed, level, view.room_in(width, height))
     ui.run(
       edit state,
       ui.Options { uses_mouse: false },
@@ -33,8 +41,9 @@ fn play(seed: u64) -> ui.Ending {
 }
 
 fn main() -> u8 {
-  _ = cli.read<Options>("gather") catch e { return cli.report(e) }
-  ending = play(Random.bytes(8).load_le64(0)) catch e {
+  options = cli.read<Options>("gather") catch e { return cli.report(e) }
+  seed = options.seed else Random.bytes(8).load_le64(0)
+  ending = play(seed, options.level) catch e {
     return io.report(1, "gather: can't use the terminal: {e}")
   }
 

@@ -35,3 +35,24 @@ test "it says so if there's no terminal" {
   Terminal.attached = false
   expect main() == 1 and Log.lines.any(line => line.contains("can't use the terminal"))
 }
+
+// Returns all that one run draws before it's told to quit.
+fn output_with(arguments: List<Text>) -> List<u8> {
+  Env.arguments = arguments
+  Stdout.out.clear()
+  Stdin.after(1s, "q")
+  expect main() == 0
+  Stdout.out
+}
+
+test "each run has a fresh maze, unless it's given a seed" {
+  run_as_written()
+  expect output_with([]) != output_with([])
+  expect output_with(["--seed", "5"]) == output_with(["--seed", "5"])
+  expect output_with(["--seed", "5"]) != output_with(["--seed", "5", "--level", "2"])
+}
+
+test "a level that doesn't exist is refused" {
+  Env.arguments = ["--level", each("0", "15", "x")]
+  expect main() == 2
+}

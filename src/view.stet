@@ -25,6 +25,8 @@ pub fn show(edit state: App) {
   ui.with_size((width, height) => {
     layout = Layout.fit(state.game.puzzle.gaps.maze, width, max(height - lines_of_text, 0))
     if ui.is_pressed(:char('q')) { ui.quit() }
+    if ui.is_pressed(:char('n')) { state.ask_for_new_maze(room_in(width, height)) }
+    if ui.is_pressed(:enter) { state.next_level(room_in(width, height)) }
 
     // Nobody should make moves that they can't see.
     if layout is not none { handle_play_keys(edit state) }
@@ -50,7 +52,7 @@ fn draw(edit frame: Frame, state: App) {
 
   ground = state.game.puzzle.gaps.maze
   fitted = Layout.fit(ground, frame.columns, max(frame.rows - lines_of_text, 0))
-    else return draw_too_small(edit frame)
+    else return draw_too_small(edit frame, state)
   layout = Layout { ..fitted, top: fitted.top + 1 }
   board.draw_maze(edit frame, ground, layout, wall_hue(state))
   board.draw_robots(edit frame, ground, layout, state.game.robots)
@@ -60,11 +62,17 @@ fn draw(edit frame: Frame, state: App) {
 
   put_centered(edit frame, 0, score(state))
   put_centered(edit frame, frame.rows - 2, [message(state)])
-  put_centered(edit frame, frame.rows - 1, key_list())
+  put_centered(edit frame, frame.rows - 1, key_list(state.game))
 }
 
-fn draw_too_small(edit frame: Frame) {
-  lines = ["This maze needs a larger window.", "q quits."]
+fn draw_too_small(edit frame: Frame, state: App) {
+  offer = if state.is_confirming_new_maze {
+    "n again drops this maze"
+  } else {
+    "n tries a smaller maze"
+  }
+
+  lines = ["Enlarge the window", offer, "q quits"]
   for index, line in lines {
     put_centered(edit frame, frame.rows / 2 - 1 + index, [bold(line, palette.text)])
   }
@@ -89,6 +97,10 @@ fn score(state: App) -> List<Run> {
 
 fn message(state: App) -> Run {
   if verdict(state.game) is some(words) { return bold(words, palette.gold) }
+  if state.is_confirming_new_maze {
+    return bold("Press n again to drop this maze, or just play on.", palette.warning)
+  }
+
   if state.hint is some(hint) {
     remaining = hint.moves_left.with_noun("move", "moves")
     return bold(
@@ -111,8 +123,14 @@ fn verdict(played: Game) -> Text? {
   "Gathered in {made.with_noun("move", "moves")}! {comparison}"
 }
 
-fn key_list() -> List<Run> {
-  keys = [("←↑↓→", "move"), ("u", "undo"), ("r", "restart"), ("h", "hint"), ("q", "quit")]
+fn key_list(played: Game) -> List<Run> {
+  var keys: List<(Str, Str)> = if played.outcome() is none {
+    [("←↑↓→", "move"), ("h", "hint")]
+  } else {
+    [("Enter", "next level")]
+  }
+
+  keys.extend([("u", "undo"), ("r", "restart"), ("n", "new maze"), ("q", "quit")])
   keys.flat_map(((key, action)) => [bold(" {key}", palette.text), plain(" {action} ")])
 }
 

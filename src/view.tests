@@ -59,7 +59,7 @@ test "a window that's too small says so, and takes no moves until it grows" {
   var player = Player.new()
   start = player.press("")
   player.session.resize((40, 8))
-  expect player.press(right).contains("needs a larger window")
+  expect player.press(right).contains("Enlarge the window")
   player.session.resize((80, 24))
   expect player.press("") == start
 }
@@ -99,4 +99,32 @@ test "after wandering, the hints on the screen count down to a finish" (wanderin
   }
 
   expect player.press("h").contains("Gathered in")
+}
+
+test "Enter opens the next level, but only after a finish" {
+  var player = Player.new()
+  expect player.press("\r").contains("Level 1")
+  expect player.press("{player.solution_keys()}").contains("Enter next level")
+  expect player.press("\r").contains("Level 2   Moves 0   To beat 14   Stacks 12")
+}
+
+test "n gives another maze of the same level" {
+  var player = Player.new(level: 3)
+  start = player.press("")
+  other = player.press("n")
+  expect other != start and other.contains("Level 3   Moves 0")
+}
+
+test "a maze that's under way is only dropped by two presses of n" {
+  var player = Player.new()
+  expect player.press("{right}n").contains("Press n again")
+  expect player.press("{right}n").contains("Moves 2")
+  expect player.press("n").contains("Moves 0")
+}
+
+test "after the window shrinks, n gives a maze that fits" {
+  var player = Player.new(level: 8)
+  player.session.resize((30, 10))
+  expect player.press("").contains("n tries a smaller maze")
+  expect player.press("n").count("•_•") == 12
 }
