@@ -3,15 +3,20 @@ import random { Rng }
 import ./game { Game }
 import ./levels { Level, Room }
 import ./maze { Direction }
+import ./robots { Robots }
 
 // `moves_left` is how many hints it would take to finish, including this one.
 pub data Hint { way: Direction, moves_left: Size }
+
+// The latest move, for animating it. `at` is the time since the program started.
+pub data Motion { from: Robots, way: Direction, at: Duration }
 
 pub type App {
   pub readonly level: Level,
   pub readonly game: Game,
   pub readonly hint: Hint? = none,
   pub readonly is_confirming_new_maze: Bool = false,
+  pub readonly motion: Motion? = none,
   rng: Rng,
 }
   // A hint is never left over from another position.
@@ -23,24 +28,27 @@ pub fn App.new(seed: u64, level: Level, room: Room) -> App {
   App { level, game: Game.new(offered), rng }
 }
 
-pub fn App.move(edit self, way: Direction) {
+pub fn App.move(edit self, way: Direction, now: Duration) {
   @clear_prompts()
-  _ = @game.move(way)
+  from = @game.robots
+  if @game.move(way) { @motion = Motion { from, way, at: now } }
 }
 
 pub fn App.undo(edit self) {
   @clear_prompts()
+  @motion = none
   @game.undo()
 }
 
 pub fn App.restart(edit self) {
   @clear_prompts()
+  @motion = none
   @game.restart()
 }
 
 // Shows a hint, or plays the one that's already on show.
-pub fn App.ask_for_hint(edit self) {
-  if @hint is some(shown) { return @move(shown.way) }
+pub fn App.ask_for_hint(edit self, now: Duration) {
+  if @hint is some(shown) { return @move(shown.way, now) }
   way = @game.hint() else return
   @is_confirming_new_maze = false
   @hint = Hint { way, moves_left: @game.hints_to_finish() }
@@ -62,6 +70,7 @@ pub fn App.ask_for_new_maze(edit self, room: Room) {
 
 fn App.begin(edit self, level: Level, room: Room) {
   @clear_prompts()
+  @motion = none
   @level = level
   @game = Game.new(levels.fresh_puzzle(edit @rng, level, room))
 }

@@ -88,10 +88,24 @@ fn has_wall_beyond_corner(shown: Maze, square: Square) -> Bool {
     or shown.has_wall(shown.step(square, :down), :right)
 }
 
-pub fn draw_robots(edit frame: Frame, shown: Maze, layout: Layout, standing: Robots) {
+// How far through a step the robots are.
+pub data Slide { way: Direction, percent: Int }
+
+pub fn draw_robots(
+  edit frame: Frame,
+  shown: Maze,
+  layout: Layout,
+  standing: Robots,
+  slide: Slide? = none,
+) {
+  (width, height) = (layout.pitch_x - 1, layout.pitch_y - 1)
   for stack in standing.stacks() {
-    (x, y) = layout.corner(stack.square)
-    (width, height) = (layout.pitch_x - 1, layout.pitch_y - 1)
+    var (x, y) = layout.corner(stack.square)
+    if slide is some(step) and not shown.has_wall(stack.square, step.way) {
+      x += step.way.across * layout.pitch_x * step.percent / 100
+      y += step.way.along * layout.pitch_y * step.percent / 100
+    }
+
     sprites.draw(
       edit frame,
       stack,

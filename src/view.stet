@@ -2,7 +2,7 @@
 import extra/term_ui as ui
 import extra/tui { Color, Frame, Key, Run, Style }
 import ./app { App }
-import ./board { Layout }
+import ./board { Layout, Slide }
 import ./game { Game }
 import ./levels { Room }
 import ./maze { Direction }
@@ -10,6 +10,10 @@ import ./palette
 
 // The score is above the maze, and a message and the keys are below it.
 const lines_of_text = 3
+
+const slide_time = 100ms
+const celebration_time = 2s
+const frame_time = 20ms
 
 table arrow_key(way: Direction) -> Key {
   :left  => :left
@@ -30,21 +34,40 @@ pub fn show(edit state: App) {
 
     // Nobody should make moves that they can't see.
     if layout is not none { handle_play_keys(edit state) }
-    ui.canvas((edit frame) => draw(edit frame, state))
+
+    // The timer's only job is to make the view run again, so it stops when nothing is moving.
+    now = ui.elapsed()
+    if slide_percent(state, now) is not none or celebration_percent(state, now) is not none {
+      _ = ui.every("animation", frame_time)
+    }
+
+    ui.canvas((edit frame) => draw(edit frame, state, now))
   })
 }
 
 fn handle_play_keys(edit state: App) {
   for way in Direction.all {
-    if ui.is_pressed(arrow_key(way)) { state.move(way) }
+    if ui.is_pressed(arrow_key(way)) { state.move(way, ui.elapsed()) }
   }
 
   if ui.is_pressed(:char('u')) or ui.is_pressed(:backspace) { state.undo() }
   if ui.is_pressed(:char('r')) { state.restart() }
-  if ui.is_pressed(:char('h')) { state.ask_for_hint() }
+  if ui.is_pressed(:char('h')) { state.ask_for_hint(ui.elapsed()) }
 }
 
-fn draw(edit frame: Frame, state: App) {
+// Returns how far an animation that began with the last move has got, or none once it's over.
+fn percent_of(length: Duration, state: App, now: Duration) -> Int? {
+  passed = now - (try state.motion).at
+  if passed < length { 100 * passed.ms() / length.ms() } else { none }
+}
+
+fn slide_percent(state: App, now: Duration) -> Int? { percent_of(slide_time, state, now) }
+
+fn celebration_percent(state: App, now: Duration) -> Int? {
+  if state.game.outcome() is none { none } else { percent_of(celebration_time, state, now) }
+}
+
+fn draw(edit frame: Frame, state: App, now: Duration) {
   blank = " ".repeat(frame.columns)
   for line in 0..frame.rows {
     frame.put(0, line, blank, Style { background: palette.night })
@@ -54,8 +77,13 @@ fn draw(edit frame: Frame, state: App) {
   fitted = Layout.fit(ground, frame.columns, max(frame.rows - lines_of_text, 0))
     else return draw_too_small(edit frame, state)
   layout = Layout { ..fitted, top: fitted.top + 1 }
-  board.draw_maze(edit frame, ground, layout, wall_hue(state))
-  board.draw_robots(edit frame, ground, layout, state.game.robots)
+  board.draw_maze(edit frame, ground, layout, wall_hue(state, now))
+  if state.motion is some(motion) and slide_percent(state, now) is some(percent) {
+    board.draw_robots(edit frame, ground, layout, motion.from, Slide { way: motion.way, percent })
+  } else {
+    board.draw_robots(edit frame, ground, layout, state.game.robots)
+  }
+
   if state.hint is some(hint) {
     board.draw_arrows(edit frame, ground, layout, state.game.robots, hint.way)
   }
@@ -78,8 +106,10 @@ fn draw_too_small(edit frame: Frame, state: App) {
   }
 }
 
-// Each level's walls have their own colors.
-fn wall_hue(state: App) -> Int { 110 + state.level % 360 * 67 }
+// Each level's walls have their own colors, which spin twice around the wheel at a finish.
+fn wall_hue(state: App, now: Duration) -> Int {
+  110 + 67 * state.level + 720 * (celebration_percent(state, now) else 0) / 100
+}
 
 fn score(state: App) -> List<Run> {
   (made, to_beat) = (state.game.moves.size, state.game.puzzle.count_to_beat())

@@ -15,10 +15,16 @@ fn Player.new(level: levels.Level = 1, size: (Int, Int) = (80, 24), seed: u64 = 
   Player { state: App.new(seed, level, room_in(size.0, size.1)), session: ui.Session.new(size) }
 }
 
-// Returns the text on the screen after these keys are typed.
+fn Player.look(edit self, after: Duration) -> ignorable Frame {
+  @session.advance(after)
+  @session.render((edit provider) => with ui.View = edit provider { show(edit @state) })
+}
+
+// Returns the text on the screen after these keys are typed, once the robots have come to rest.
 fn Player.press(edit self, keys: Str) -> ignorable Text {
   @session.send_keys(keys)
-  @session.render((edit provider) => with ui.View = edit provider { show(edit @state) }).text()
+  @look(0s)
+  @look(slide_time).text()
 }
 
 fn Player.solution_keys(self) -> Text {
@@ -127,4 +133,25 @@ test "after the window shrinks, n gives a maze that fits" {
   player.session.resize((30, 10))
   expect player.press("").contains("n tries a smaller maze")
   expect player.press("n").count("•_•") == 12
+}
+
+test "robots slide to their squares, and then the screen rests" {
+  var player = Player.new()
+  start = player.press("")
+  player.session.send_keys(right)
+  player.look(0s)
+  midway = player.look(slide_time / 2).text()
+  expect player.session.next_timeout() is not none
+
+  end = player.look(slide_time / 2).text()
+  expect midway.lines()[1..] != start.lines()[1..] and midway != end
+  expect player.session.next_timeout() is none
+}
+
+test "the walls change color at a finish, and then the screen rests" {
+  var player = Player.new()
+  player.press(player.solution_keys())
+  expect player.look(frame_time).runs() != player.look(frame_time).runs()
+  player.look(celebration_time)
+  expect player.session.next_timeout() is none
 }
