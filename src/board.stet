@@ -60,7 +60,7 @@ pub fn draw_maze(edit frame: Frame, shown: Maze, layout: Layout, hue: Int) {
     for across in 0..=width {
       (x, y) = (layout.left + across, layout.top + down)
       style = Style {
-        color: palette.rainbow(hue + 90 * across / width + 30 * down / height, 70, 200),
+        color: palette.rainbow(hue + 90 * across / width + 30 * down / height, 50, 170),
         background: layout.floor_at(shown, x, y),
       }
 

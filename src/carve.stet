@@ -7,8 +7,8 @@ type Percent = Int where 0 <= it <= 100
 // `winding` is how often a passage carries on, where a new one could branch off somewhere else.
 // `openness` is how many of the inner walls are knocked out afterward, which makes loops and rooms.
 pub table Shape | winding: Percent | openness: Percent {
-  courtyard     | 50               | 50
-  garden        | 80               | 25
+  courtyard     | 50               | 40
+  garden        | 80               | 20
   thicket       | 10               | 10
   labyrinth     | 100              | 4
 }

@@ -34,10 +34,10 @@ table plan(level: Level) -> Plan {
   8    => Plan { columns: 13, rows: 6, shape: :labyrinth, target: 50 }
   9    => Plan { columns: 19, rows: 10, shape: :thicket, target: 60 }
   10   => Plan { columns: 19, rows: 10, shape: :garden, target: 72 }
-  11   => Plan { columns: 19, rows: 10, shape: :labyrinth, target: 88 }
-  12   => Plan { columns: 19, rows: 10, shape: :labyrinth, target: 105 }
-  13   => Plan { columns: 19, rows: 10, shape: :labyrinth, target: 125 }
-  else => Plan { columns: 19, rows: 10, shape: :labyrinth, target: 160 }
+  11   => Plan { columns: 19, rows: 10, shape: :labyrinth, target: 85 }
+  12   => Plan { columns: 19, rows: 10, shape: :labyrinth, target: 100 }
+  13   => Plan { columns: 19, rows: 10, shape: :labyrinth, target: 115 }
+  else => Plan { columns: 19, rows: 10, shape: :labyrinth, target: 135 }
 }
 
 pub fn fresh_puzzle(edit rng: Rng, level: Level, room: Room) -> Puzzle {

@@ -26,7 +26,7 @@ const pictures: List<List<Text>> = [
     " .###. ",
   ],
   [
-    ".●.●.",
+    "▐●.●▌",
     "▐###▌",
   ],
   ["###"],
