@@ -90,7 +90,7 @@ fn draw(edit frame: Frame, state: App, now: Duration) {
 
   put_centered(edit frame, 0, score(state))
   put_centered(edit frame, frame.rows - 2, [message(state)])
-  put_centered(edit frame, frame.rows - 1, key_list(state.game))
+  put_centered(edit frame, frame.rows - 1, key_list(state.game, frame.columns))
 }
 
 fn draw_too_small(edit frame: Frame, state: App) {
@@ -153,7 +153,7 @@ fn verdict(played: Game) -> Text? {
   "Gathered in {made.with_noun("move", "moves")}! {comparison}"
 }
 
-fn key_list(played: Game) -> List<Run> {
+fn key_list(played: Game, width: Size) -> List<Run> {
   var keys: List<(Str, Str)> = if played.outcome() is none {
     [("←↑↓→", "move"), ("h", "hint")]
   } else {
@@ -161,7 +161,14 @@ fn key_list(played: Game) -> List<Run> {
   }
 
   keys.extend([("u", "undo"), ("r", "restart"), ("n", "new maze"), ("q", "quit")])
-  keys.flat_map(((key, action)) => [bold(" {key}", palette.text), plain(" {action} ")])
+  full = keys.flat_map(((key, action)) => [bold(" {key}", palette.text), plain(" {action} ")])
+  if tui.row_width(full) <= width { return full }
+
+  // In a narrow window, a letter just stands out at the start of its action.
+  keys.flat_map(((key, action)) => [
+    bold(" {key}", palette.text),
+    plain(action.strip_prefix(key) else ""),
+  ])
 }
 
 fn plain(text: Str) -> Run {

@@ -155,3 +155,8 @@ test "the walls change color at a finish, and then the screen rests" {
   player.look(celebration_time)
   expect player.session.next_timeout() is none
 }
+
+test "a narrow window still lists every key" {
+  var player = Player.new(size: (40, 12))
+  expect player.press("").contains("←↑↓→ hint undo restart new maze quit")
+}
