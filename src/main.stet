@@ -12,7 +12,7 @@ import ./view
 
 // Every robot obeys the same arrow key. Use the walls to bring all twelve together on one square.
 data Options {
-  level: FirstLevel = 1,  // start at this level, from 1 to 14
+  level: FirstLevel = 1,  // start at this level
   seed: u64?,             // get the same mazes each time
 }
 

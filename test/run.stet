@@ -1,18 +1,44 @@
-// Types into the built program, PROGRAM, on a terminal of its own, and checks what it draws.
-//
-// Keep this to starting, a key or two and quitting. Test whole screens with a ui.Session.
+// Plays the built program, PROGRAM, on a terminal of its own. In each level up to the
+// hardest, it makes a few moves, restarts, and follows the hints that it reads from the screen.
 import exec
 import net
 import settings
 import tasks
 import extra/tui
 
-// Plays the program's output on `screen`, which is a terminal emulator, until that shows `text`.
-fn wait_for(terminal: net.Conn, edit screen: tui.Pane, text: Str) {
-  while not screen.frame(0).text().contains(text) {
-    output = tasks.limit_waits(10s, () => terminal.next()) catch _ { none }
-    _ = screen.push(output else panic("it didn't show {text}, but {screen.frame(0).text()}"))
+const hardest_level = 14
+const arrows = [("up", "\x1b[A"), ("down", "\x1b[B"), ("right", "\x1b[C"), ("left", "\x1b[D")]
+
+// Plays the program's output on `screen`, which is a terminal emulator, until `is_ready` accepts a
+// whole frame. Returns that frame's text.
+fn wait_for(
+  terminal: net.Conn,
+  edit screen: tui.Pane,
+  is_ready: fn(Str) -> Bool,
+) -> ignorable Text {
+  loop {
+    shown = screen.frame(0).text()
+    if not screen.is_updating() and is_ready(shown) { return shown }
+    output = tasks.limit_waits(30s, () => terminal.next()) catch _ { none }
+    _ = screen.push(output else panic("it stopped at {shown}"))
   }
+}
+
+fn follow_hints(terminal: net.Conn, edit screen: tui.Pane) {
+  for moves in 1..1000 {
+    terminal.add("h".bytes)
+    hinted = wait_for(terminal, edit screen, shown => shown.contains("Hint: "))
+    (_, key) = arrows.first_where(arrow => hinted.contains("Hint: {arrow.0}"))
+      else panic("the hint names no arrow")
+    terminal.add(key.bytes)
+    moved = wait_for(terminal, edit screen, shown => {
+      shown.contains("Moves {moves} ") and not shown.contains("Hint: ")
+    })
+
+    if moved.contains("You matched the count.") { return }
+  }
+
+  panic("the hints didn't finish")
 }
 
 fn main() {
@@ -25,14 +51,20 @@ fn main() {
     input_permit: exec.any_input(),
   }
 
-  // To pass arguments, write "{program} ARG" in place of `program`.
   :started(child) = exec.start(program, options) else panic("it didn't start")
   terminal = Exec.stream(child, :input) else panic("it has no terminal")
   var screen = tui.Pane.new(80, 24, 0)
-  wait_for(terminal, edit screen, "█")
+  for level in 1..=hardest_level {
+    wait_for(terminal, edit screen, shown => shown.contains("Level {level}   Moves 0"))
+    for (_, key) in arrows { terminal.add(key.bytes) }
+    terminal.add("ur".bytes)
+    follow_hints(terminal, edit screen)
+    terminal.add("\r".bytes)
+  }
+
   terminal.add("q".bytes)
 
   // Read to the end, since it can't end while the terminal's buffer is full.
-  while tasks.limit_waits(10s, () => terminal.next()) is not none {}
+  while tasks.limit_waits(30s, () => terminal.next()) is not none {}
   if not exec.wait_for_end(child) is :exited(0) { panic("it didn't end cleanly") }
 }
