@@ -1,5 +1,4 @@
 // Helpers that several test files share.
-import arrays
 import ./maze { Maze, Square }
 import ./robots { Robots, robot_count }
 
@@ -29,5 +28,7 @@ pub fn hook() -> Maze {
 
 // Deals the twelve robots out over these squares.
 pub fn robots_on(squares: [Square]) -> Robots {
-  Robots { squares: arrays.filled_by(robot => squares[robot % squares.size]) }
+  var dealt = [squares[0]; robot_count]
+  for robot in 0..robot_count { dealt[robot] = squares[robot % squares.size] }
+  Robots { squares: dealt }
 }

@@ -1,5 +1,4 @@
 // Where the twelve robots stand, and how they move. A stack is just the robots that share a square.
-import arrays
 import random { Rng }
 import ./maze { Direction, Maze, Square }
 
@@ -15,7 +14,9 @@ pub fn Robots.scattered(edit rng: Rng, ground: Maze) -> Robots {
   require ground.columns * ground.rows >= robot_count
 
   chosen = rng.sample(ground.squares(), robot_count)
-  Robots { squares: arrays.filled_by(robot => chosen[robot]) }
+  var squares = [chosen[0]; robot_count]
+  for robot in 0..robot_count { squares[robot] = chosen[robot] }
+  Robots { squares }
 }
 
 pub fn Robots.are_in(self, ground: Maze) -> Bool { @squares.all(square => ground.has(square)) }
@@ -43,7 +44,9 @@ pub fn Robots.moved(self, ground: Maze, direction: Direction) -> Robots {
 
   claim if @are_in(ground) { result.are_in(ground) }
 
-  Robots { squares: arrays.map(@squares, square => ground.step(square, direction)) }
+  var squares = @squares
+  for edit square in squares { square = ground.step(square, direction) }
+  Robots { squares }
 }
 
 // Where the robots stand after these moves.
