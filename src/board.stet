@@ -20,6 +20,9 @@ pub data Layout { left: Int, top: Int, pitch_x: Int, pitch_y: Int }
 
 // Centers the maze in a space of this size, or returns none if it doesn't fit.
 pub fn Layout.fit(shown: Maze, width: Size, height: Size) -> Layout? {
+  // A maze that was made for this space can always be shown in it.
+  spec room = room_in(width, height)
+  claim (result is not none) == (shown.columns <= room.columns and shown.rows <= room.rows)
   claim if result is some(layout) {
     layout.left >= 0
       and layout.left + layout.pitch_x * shown.columns < width

@@ -79,6 +79,12 @@ pub fn Game.hints_to_finish(self) -> Size { hints.solve(@puzzle.gaps, @robots).s
 
 // Returns none until the robots are gathered.
 pub fn Game.outcome(self) -> Outcome? {
+  // Nobody is told that they've won unless their own moves gather the robots.
+  claim (result is not none) == @puzzle.start.after(@puzzle.gaps.maze, @moves).are_gathered()
+  claim if result is some(outcome) {
+    (outcome is :beaten) == (@moves.size < @puzzle.solution.size)
+  }
+
   if not @robots.are_gathered() { return none }
   to_beat = @puzzle.count_to_beat()
   if @moves.size < to_beat { :beaten } else if @moves.size == to_beat { :matched } else { :over }

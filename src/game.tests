@@ -1,5 +1,5 @@
 import random
-import ./helpers { at, hook, robots_on }
+import ./helpers { at, best_finish, hook, robots_on }
 import ./levels { Room }
 import ./maze { Square }
 
@@ -69,23 +69,6 @@ test "undo and restart agree with a list of positions, and hints still finish" (
   promised = game.moves.size + game.hints_to_finish()
   game.follow_hints()
   expect game.outcome() is not none and game.moves.size == promised
-}
-
-// Tries every sequence of moves, shortest first.
-fn best_finish(start: Game) -> Game {
-  var queue = Deque<Game>(), seen = Set<Robots>()
-  queue.push_back(start)
-  loop {
-    game = queue.pop_front() else panic("it has been solved before")
-    if game.outcome() is not none { return game }
-    for way in Direction.all {
-      var next = copy game
-      if next.move(way) and not seen.has(next.robots) {
-        seen.add(next.robots)
-        queue.push_back(next)
-      }
-    }
-  }
 }
 
 test "a shorter solution than the program's beats the count" {

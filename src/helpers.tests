@@ -1,5 +1,6 @@
 // Helpers that several test files share.
-import ./maze { Maze, Square }
+import ./game { Game }
+import ./maze { Direction, Maze, Square }
 import ./robots { Robots, robot_count }
 
 pub fn at(column: Int, row: Int) -> Square { Square { column, row } }
@@ -31,4 +32,21 @@ pub fn robots_on(squares: [Square]) -> Robots {
   var dealt = [squares[0]; robot_count]
   for robot in 0..robot_count { dealt[robot] = squares[robot % squares.size] }
   Robots { squares: dealt }
+}
+
+// Tries every sequence of moves, shortest first.
+pub fn best_finish(start: Game) -> Game {
+  var queue = Deque<Game>(), seen = Set<Robots>()
+  queue.push_back(start)
+  loop {
+    game = queue.pop_front() else panic("it has been solved before")
+    if game.outcome() is not none { return game }
+    for way in Direction.all {
+      var next = copy game
+      if next.move(way) and not seen.has(next.robots) {
+        seen.add(next.robots)
+        queue.push_back(next)
+      }
+    }
+  }
 }

@@ -1,5 +1,6 @@
 // A Session runs the view with no terminal.
 import random
+import ./helpers { best_finish }
 
 const right = "\x1b[C"
 
@@ -60,6 +61,19 @@ test "a finish is compared with the count to beat" {
   var player = Player.new()
   screen = player.press(player.solution_keys())
   expect screen.contains("Gathered in 10 moves! You matched the count.") and screen.contains("×12")
+}
+
+test "the verdict says by how much the count was beaten or missed" {
+  var player = Player.new()
+  player.press("{right}\x1b[D".repeat(6))
+  player.press("hh".repeat(player.state.game.hints_to_finish()))
+  made = player.state.game.moves.size
+  expect player.press("").contains("Gathered in {made} moves! That's {made - 10} over the count.")
+
+  player.press("r")
+  best = best_finish(player.state.game).moves
+  screen = player.press(best.map(way => arrow_bytes(way)).join(""))
+  expect screen.contains("You beat the count by {10 - best.size}!")
 }
 
 test "a window that's too small says so, and takes no moves until it grows" {
