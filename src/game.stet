@@ -50,11 +50,7 @@ fn replay(played: Puzzle, moves: [Direction]) -> Robots {
   claim result == played.start.after(played.gaps.maze, moves)
 
   var walked = played.start
-  for done, way in moves {
-    invariant walked == played.start.after(played.gaps.maze, moves[..done])
-
-    walked = walked.moved(played.gaps.maze, way)
-  }
+  for way in moves { walked = walked.moved(played.gaps.maze, way) }
 
   walked
 }
