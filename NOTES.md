@@ -17,3 +17,15 @@
    number of moves that led to what I see.
 6. The screen shows the whole maze as it really is: a wall that I see stops a robot, and nothing
    else does.
+
+## Other rules
+- A key that moves no robot isn't counted as a move.
+- Gathered robots don't move any more, but undo and restart still work.
+- Hints and undo cost nothing, and a restart can't be undone.
+- `n` has to be pressed twice to drop a maze that's under way.
+- Each level picks, from several solved mazes, the one whose count is nearest its target. So counts
+  rise with the level as a rule, but not without exception. Levels after 14 are as hard as 14.
+- A maze is made small enough for the window, which makes it easier, but never under 4 by 3 squares.
+  That needs 17 columns and 10 lines. So a seed only repeats its mazes at the same window size.
+- If the window is too small for the maze, the program says so and takes no moves. The puzzle is
+  kept until the window grows, or `n` replaces it.
