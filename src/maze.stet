@@ -38,10 +38,21 @@ pub fn Maze.has(self, square: Square) -> Bool { square.column < @columns and squ
 // Lists the squares in reading order.
 pub fn Maze.squares(self) -> List<Square> {
   claim every square: Square { result.has(square) == @has(square) }
+  claim result.all_distinct(square => square)
 
   var squares = List<Square>()
   for row in 0..@rows {
-    for column in 0..@columns { squares.push(Square { column, row }) }
+    invariant squares.all_distinct(square => square)
+    invariant every listed in squares { listed.row < row }
+
+    for column in 0..@columns {
+      invariant squares.all_distinct(square => square)
+      invariant every listed in squares {
+        listed.row < row or (listed.row == row and listed.column < column)
+      }
+
+      squares.push(Square { column, row })
+    }
   }
 
   squares

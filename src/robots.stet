@@ -13,6 +13,8 @@ pub data Stack { square: Square, leader: Size, count: Size }
 pub fn Robots.scattered(edit rng: Rng, ground: Maze) -> Robots {
   require ground.columns * ground.rows >= robot_count
 
+  claim result.are_in(ground) and result.squares.all_distinct(square => square)
+
   chosen = rng.sample(ground.squares(), robot_count)
   var squares = [chosen[0]; robot_count]
   for robot in 0..robot_count { squares[robot] = chosen[robot] }
@@ -58,8 +60,35 @@ pub spec fn Robots.after(self, ground: Maze, moves: [Direction]) -> Robots {
 }
 
 pub fn Robots.stacks(self) -> List<Stack> {
+  // Each square in use has one stack, which holds just the robots that stand there.
+  claim every square in @squares {
+    any stack in result { stack.square == square }
+  }
+
+  claim result.all_distinct(stack => stack.square)
+  claim every stack in result {
+    stack.count == @squares.count_of(stack.square) and stack.count > 0
+  }
+
+  // No robot is lost or shown twice.
+  claim result.sum(stack => stack.count) == 12
+  claim (result.size == 1) == @are_gathered()
+
   var stacks = List<Stack>()
   for leader, square in @squares {
+    invariant every stack in stacks { @squares[..leader].has(stack.square) }
+    invariant every done in @squares[..leader] {
+      any stack in stacks { stack.square == done }
+    }
+
+    invariant stacks.all_distinct(stack => stack.square)
+    invariant every stack in stacks {
+      stack.count == @squares.count_of(stack.square) and stack.count > 0
+    }
+
+    invariant stacks.sum(stack => stack.count)
+      == @squares.count(other => @squares[..leader].has(other))
+
     if not @squares[..leader].has(square) {
       stacks.push(Stack { square, leader, count: @squares.count(other => other == square) })
     }
