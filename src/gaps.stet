@@ -27,6 +27,10 @@ pub fn Gaps.measure(take ground: Maze) -> Gaps? {
 
 pub fn Gaps.between(self, a: Square, b: Square) -> u16 { @lengths[pair_index(a, b)] }
 
+pub proof fn gaps_ignore_order(gaps: Gaps, a: Square, b: Square) {
+  claim gaps.between(a, b) == gaps.between(b, a)
+}
+
 // Returns a move that narrows the gap between two robots that are apart.
 pub spec fn Gaps.narrowing_move(self, a: Square, b: Square) -> Direction {
   require @maze.has(a), @maze.has(b), a != b
@@ -36,8 +40,10 @@ pub spec fn Gaps.narrowing_move(self, a: Square, b: Square) -> Direction {
   Direction.all.first_where(way => narrows(@maze, @lengths, a, b, way)) else :left
 }
 
+// A pair has one entry whichever square comes first, so a gap can't depend on which robot is where.
 fn pair_index(a: Square, b: Square) -> Size {
-  (a.row * max_columns + a.column) * max_squares + b.row * max_columns + b.column
+  (first, second) = (a.row * max_columns + a.column, b.row * max_columns + b.column)
+  min(first, second) * max_squares + max(first, second)
 }
 
 fn narrows(ground: Maze, lengths: [u16], a: Square, b: Square, way: Direction) -> Bool {

@@ -2,8 +2,10 @@
 //
 // A hint depends only on where the robots stand. Each one merges two stacks, or else narrows the
 // smallest gap. That can't go on forever, and it can't lead back to an earlier position.
+part reshuffling
+
 import ./gaps { Gaps }
-import ./maze { Direction }
+import ./maze { Direction, Square }
 import ./robots { Robots, robot_count }
 
 type Robot = Int where 0 <= it < robot_count
@@ -112,9 +114,25 @@ spec fn after_hints(gaps: Gaps, start: Robots, count: Int) -> Robots? {
     robots.are_in(gaps.maze) and disorder(gaps, robots) + max(count, 0) <= disorder(gaps, start)
   }
 
+  claim if result is some(robots) { stay_together(start.squares, robots.squares) }
+
   if count <= 0 { return start }
   robots = try after_hints(gaps, start, count - 1)
   robots.moved(gaps.maze, try hint(gaps, robots))
+}
+
+// Robots that shared a square before still do.
+spec fn stay_together(before: [Square], after: [Square]) -> Bool {
+  before.size == after.size and every a in 0..before.size {
+    every b in 0..before.size {
+      if before[a] == before[b] { after[a] == after[b] }
+    }
+  }
+}
+
+// A player can't tell robots apart as the code can, so a position is just the squares in use.
+spec fn use_same_squares(before: Robots, after: Robots) -> Bool {
+  every square: Square { before.squares.has(square) == after.squares.has(square) }
 }
 
 // The hints run out, which they only do when the robots are gathered, and they never circle back.
@@ -122,7 +140,11 @@ pub proof fn hints_finish_without_circling(gaps: Gaps, start: Robots, count: Int
   require start.are_in(gaps.maze), count > 0
 
   claim after_hints(gaps, start, disorder(gaps, start) + 1) is none
-  claim after_hints(gaps, start, count) != some(start)
+  claim if after_hints(gaps, start, count) is some(later) { not use_same_squares(start, later) }
+
+  if after_hints(gaps, start, count) is some(later) and use_same_squares(start, later) {
+    same_squares_are_no_better(gaps, start, later)
+  }
 }
 
 // Returns the moves that a player makes by following every hint from here.
