@@ -79,6 +79,7 @@ pub fn Game.outcome(self) -> Outcome? {
   claim (result is not none) == @puzzle.start.after(@puzzle.gaps.maze, @moves).are_gathered()
   claim if result is some(outcome) {
     (outcome is :beaten) == (@moves.size < @puzzle.solution.size)
+      and (outcome is :matched) == (@moves.size == @puzzle.solution.size)
   }
 
   if not @robots.are_gathered() { return none }

@@ -147,16 +147,30 @@ pub proof fn hints_finish_without_circling(gaps: Gaps, start: Robots, count: Int
   }
 }
 
+// Each of these moves is the hint for the position that it's made in, and the last one gathers the
+// robots. Gathered robots get no hint, so there's no move to spare.
+pub spec fn is_hinted_solution(gaps: Gaps, start: Robots, moves: [Direction]) -> Bool {
+  start.are_in(gaps.maze)
+    and start.after(gaps.maze, moves).are_gathered()
+    and every made, way in moves {
+      hint(gaps, start.after(gaps.maze, moves[..made])) == some(way)
+    }
+}
+
 // Returns the moves that a player makes by following every hint from here.
 pub fn solve(gaps: Gaps, start: Robots) -> List<Direction> {
   require start.are_in(gaps.maze)
 
   claim terminates
-  claim start.after(gaps.maze, result).are_gathered()
+  claim is_hinted_solution(gaps, start, result)
 
   var moves = List<Direction>(), robots = start
   loop {
     invariant robots == start.after(gaps.maze, moves) and robots.are_in(gaps.maze)
+    invariant every made, way in moves {
+      hint(gaps, start.after(gaps.maze, moves[..made])) == some(way)
+    }
+
     decreases disorder(gaps, robots)
 
     way = hint(gaps, robots) else return moves

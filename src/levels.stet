@@ -40,7 +40,16 @@ table plan(level: Level) -> Plan {
   else => Plan { columns: 19, rows: 10, shape: :labyrinth, target: 135 }
 }
 
+// The robots start apart, and the maze fits the room, unless that's under 4 by 3 squares.
+pub spec fn is_fit_to_offer(offered: Puzzle, room: Room) -> Bool {
+  offered.start.squares.all_distinct(square => square)
+    and offered.gaps.maze.columns <= max(room.columns, 4)
+    and offered.gaps.maze.rows <= max(room.rows, 3)
+}
+
 pub fn fresh_puzzle(edit rng: Rng, level: Level, room: Room) -> Puzzle {
+  claim is_fit_to_offer(result, room)
+
   planned = plan(level)
   columns = max(min(planned.columns, room.columns), min_columns)
   rows = max(min(planned.rows, room.rows), min_rows)

@@ -12,10 +12,23 @@ pub type Puzzle {
 }
   claim @start.are_in(@gaps.maze)
   claim @start.after(@gaps.maze, @solution).are_gathered()
+  claim hints.is_hinted_solution(@gaps, @start, @solution)
+
+  // The count to beat isn't padded, by moves after the finish or by moves that walls stop.
+  claim every made, way in @solution {
+    is_real_move(@gaps.maze, @start.after(@gaps.maze, @solution[..made]), way)
+  }
+
+spec fn is_real_move(ground: Maze, standing: Robots, way: Direction) -> Bool {
+  not standing.are_gathered() and standing.moved(ground, way) != standing
+}
 
 // Returns none if the maze has two squares whose robots could never meet.
 pub fn Puzzle.solved(take ground: Maze, start: Robots) -> Puzzle? {
   require start.are_in(ground)
+
+  claim (result is none) == (Gaps.measure(ground) is none)
+  claim if result is some(made) { made.gaps.maze == ground and made.start == start }
 
   gaps = try Gaps.measure(ground)
   solution = hints.solve(gaps, start)
