@@ -21,26 +21,65 @@ pub type App {
 }
   // A hint is never left over from another position.
   claim if @hint is some(shown) { some(shown.way) == @game.hint() }
+  claim if @hint is some(shown) { shown.moves_left == @game.hints_to_finish() }
+
+  // A hint and the question about a new maze share a line, so neither may hide the other.
+  claim @hint is none or not @is_confirming_new_maze
+
+  // An animation is always of the last counted move, and ends where the robots really are.
+  claim if @motion is some(last) {
+    @game.moves.last() == some(last.way)
+      and last.from
+        == @game.puzzle.start.after(@game.puzzle.gaps.maze, @game.moves[..@game.moves.size - 1])
+  }
+
+// It's still the same puzzle at the same level, and these are the moves that count.
+spec fn App.continues(self, before: App, moves: [Direction]) -> Bool {
+  @level == before.level and identical(@game.puzzle, before.game.puzzle) and @game.moves == moves
+}
+
+// A puzzle has just begun at this level.
+spec fn App.begins(self, level: Int, room: Room) -> Bool {
+  @level == level and @game.moves.is_empty() and levels.is_fit_to_offer(@game.puzzle, room)
+}
+
+spec fn App.has_no_prompt(self) -> Bool { @hint is none and not @is_confirming_new_maze }
 
 pub fn App.new(seed: u64, level: Level, room: Room) -> App {
+  claim result.begins(level, room) and result.has_no_prompt()
+
   var rng = random.new(seed)
   offered = levels.fresh_puzzle(edit rng, level, room)
   App { level, game: Game.new(offered), rng }
 }
 
 pub fn App.move(edit self, way: Direction, now: Duration) {
+  spec before = old self
+  spec ground = before.game.puzzle.gaps.maze
+  spec counts = not before.game.robots.are_gathered()
+    and any square in before.game.robots.squares { not ground.has_wall(square, way) }
+  claim @continues(before, if counts { before.game.moves + [way] } else { before.game.moves })
+  claim before.game.robots.are_gathered() or @game.robots == before.game.robots.moved(ground, way)
+  claim @has_no_prompt()
+
   @clear_prompts()
   from = @game.robots
   if @game.move(way) { @motion = Motion { from, way, at: now } }
 }
 
 pub fn App.undo(edit self) {
+  claim @continues(old self, (old @game.moves)[..max(old @game.moves.size - 1, 0)])
+  claim @has_no_prompt()
+
   @clear_prompts()
   @motion = none
   @game.undo()
 }
 
 pub fn App.restart(edit self) {
+  claim @continues(old self, []) and @game.robots == @game.puzzle.start
+  claim @has_no_prompt()
+
   @clear_prompts()
   @motion = none
   @game.restart()
@@ -48,6 +87,12 @@ pub fn App.restart(edit self) {
 
 // Shows a hint, or plays the one that's already on show.
 pub fn App.ask_for_hint(edit self, now: Duration) {
+  claim if old @hint is some(shown) {
+    @continues(old self, old @game.moves + [shown.way]) and @has_no_prompt()
+  } else {
+    @continues(old self, old @game.moves) and (@hint is none) == @game.robots.are_gathered()
+  }
+
   if @hint is some(shown) { return @move(shown.way, now) }
   way = @game.hint() else return
   @is_confirming_new_maze = false
@@ -55,11 +100,24 @@ pub fn App.ask_for_hint(edit self, now: Duration) {
 }
 
 pub fn App.next_level(edit self, room: Room) {
+  claim if (old @game.robots).are_gathered() {
+    @begins(old @level + 1, room) and @has_no_prompt()
+  } else {
+    identical(self, old self)
+  }
+
   if @game.outcome() is not none { @begin(@level + 1, room) }
 }
 
 // Undo can't bring a maze back, so one that's under way is only dropped at the second request.
 pub fn App.ask_for_new_maze(edit self, room: Room) {
+  spec has_work_to_lose = old @game.moves.size > 0 and not (old @game.robots).are_gathered()
+  claim if has_work_to_lose and not old @is_confirming_new_maze {
+    @continues(old self, old @game.moves) and @is_confirming_new_maze and @hint is none
+  } else {
+    @begins(old @level, room) and @has_no_prompt()
+  }
+
   is_under_way = not @game.moves.is_empty() and @game.outcome() is none
   if is_under_way and not @is_confirming_new_maze {
     (@hint, @is_confirming_new_maze) = (none, true)

@@ -71,7 +71,13 @@ pub fn Game.hint(self) -> Direction? {
 }
 
 // How many hints it would take to finish from here.
-pub fn Game.hints_to_finish(self) -> Size { hints.solve(@puzzle.gaps, @robots).size }
+pub fn Game.hints_to_finish(self) -> Size {
+  claim any rest: List<Direction> {
+    hints.is_hinted_solution(@puzzle.gaps, @robots, rest) and rest.size == result
+  }
+
+  hints.solve(@puzzle.gaps, @robots).size
+}
 
 // Returns none until the robots are gathered.
 pub fn Game.outcome(self) -> Outcome? {
