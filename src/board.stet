@@ -16,7 +16,7 @@ pub fn room_in(width: Int, height: Int) -> Room {
 }
 
 // Where a maze is on the screen. A pitch is the distance from one wall to the next.
-pub data Layout { left: Int, top: Int, pitch_x: Int, pitch_y: Int }
+pub data Layout { left: Int, top: Int, pitch_x: Size, pitch_y: Size }
 
 // Centers the maze in a space of this size, or returns none if it doesn't fit.
 pub fn Layout.fit(shown: Maze, width: Size, height: Size) -> Layout? {
@@ -29,6 +29,9 @@ pub fn Layout.fit(shown: Maze, width: Size, height: Size) -> Layout? {
       and layout.top >= 0
       and layout.top + layout.pitch_y * shown.rows < height
   }
+
+  // Every square has room for "×12" inside its walls.
+  claim if result is some(layout) { layout.pitch_x > 3 and layout.pitch_y > 1 }
 
   (most_x, most_y) = ((width - 1) / shown.columns, (height - 1) / shown.rows)
   if most_x < min_pitch_x or most_y < min_pitch_y { return none }
@@ -83,6 +86,30 @@ fn wall_glyph(shown: Maze, layout: Layout, across: Int, down: Int) -> Str {
   if is_right_side and shown.has_wall(square, :right) { return "█" }
   if is_bottom and shown.has_wall(square, :down) { return "▄" }
   if is_right_side and is_bottom and has_wall_beyond_corner(shown, square) { "▄" } else { " " }
+}
+
+// Look from any place inside a square, `x` and `y` from its corner. Nothing is drawn there, and on
+// each side there's a wall to see exactly if a robot can't step that way.
+pub proof fn walls_are_seen_where_they_stop_robots(
+  shown: Maze,
+  layout: Layout,
+  square: Square,
+  x: Int,
+  y: Int,
+) {
+  require shown.has(square), 0 < x < layout.pitch_x, 0 < y < layout.pitch_y
+
+  spec (left, top) = (square.column * layout.pitch_x, square.row * layout.pitch_y)
+  spec (right, bottom) = (left + layout.pitch_x, top + layout.pitch_y)
+  claim wall_glyph(shown, layout, left + x, top + y) == " "
+  claim wall_glyph(shown, layout, left, top + y) == side(shown, square, :left, "█")
+  claim wall_glyph(shown, layout, right, top + y) == side(shown, square, :right, "█")
+  claim wall_glyph(shown, layout, left + x, top) == side(shown, square, :up, "▄")
+  claim wall_glyph(shown, layout, left + x, bottom) == side(shown, square, :down, "▄")
+}
+
+spec fn side(shown: Maze, square: Square, way: Direction, wall: Str) -> Str {
+  if shown.step(square, way) == square { wall } else { " " }
 }
 
 // Returns whether a wall starts at this square's bottom right corner, and runs right or down.
