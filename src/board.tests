@@ -1,4 +1,8 @@
+import random
+import ./carve { Shape }
 import ./helpers { at, hook, robots_on }
+import ./maze { Columns, Rows }
+import ./picture { Picture, Place }
 
 test "a maze is drawn with joined walls" {
   var frame = Frame.new((13, 5))
@@ -45,4 +49,38 @@ test "an arrow marks the doorway of each stack that can move" {
     "█           █",
     "█▄▄▄▄▄▄▄▄▄▄▄█",
   ]
+}
+
+// How many more columns or lines there are than the smallest squares would need.
+type Spare = Int where 0 <= it <= 60
+
+fn place(square: Square) -> Place { (square.column, square.row) }
+
+test "a maze, its stacks and a hint can be read back, at any size" (
+  seed: Int,
+  columns: Columns,
+  rows: Rows,
+  shape: Shape,
+  spare: (Spare, Spare),
+  way: Direction,
+) {
+  var rng = random.new(seed)
+  ground = carve.random_maze(edit rng, columns, rows, shape)
+  standing = robots_on(rng.sample(ground.squares(), 1 + rng.below(12)))
+
+  var frame = Frame.new((4 * columns + 1 + spare.0, 2 * rows + 1 + spare.1))
+  layout = Layout.fit(ground, frame.columns, frame.rows) else panic("it fits")
+  draw_maze(edit frame, ground, layout, 0)
+  draw_robots(edit frame, ground, layout, standing)
+  draw_arrows(edit frame, ground, layout, standing, way)
+
+  var real = Picture { columns, rows, walls: Set(), stacks: Map(), arrows: Set() }
+  for square in standing.squares { real.stacks.increment(place(square)) }
+  for square in ground.squares() {
+    for side in Direction.all {
+      if ground.step(square, side) == square { real.walls.add((place(square), side)) }
+    }
+  }
+
+  expect Picture(frame) == real.hinting(way)
 }

@@ -1,6 +1,7 @@
 // A Session runs the view with no terminal.
 import random
 import ./helpers { best_finish }
+import ./picture { Picture }
 
 const right = "\x1b[C"
 
@@ -28,6 +29,8 @@ fn Player.press(edit self, keys: Str) -> ignorable Text {
   @look(0s)
   @look(slide_time).text()
 }
+
+fn Player.picture(edit self) -> Picture { Picture(@look(0s)) }
 
 fn Player.solution_keys(self) -> Text {
   @state.game.puzzle.solution.map(way => arrow_bytes(way)).join("")
@@ -176,58 +179,26 @@ test "a narrow window still lists every key" {
   expect player.press("").contains("←↑↓→ hint undo restart new maze quit")
 }
 
-// A model of the rules that knows only what's on the screen. On a terminal that the maze just fits,
-// each square is three characters and a wall wide, and one line and a wall tall.
-type Picture { lines: List<List<Char>> }
-
-fn Picture.new(screen: Str) -> Picture {
-  Picture { lines: screen.lines()[1..].map(line => line.pad_end(80).char_list()) }
-}
-
-// Returns how many robots are shown at each place, by the position of its middle character.
-fn Picture.robots(self) -> Map<(Int, Int), Int> {
-  var found = Map<(Int, Int), Int>()
-  for y in 1..20 by 2 {
-    for x in 2..76 by 4 {
-      label = "{@lines[y][x - 1]}{@lines[y][x]}{@lines[y][x + 1]}".trim()
-      if label == "•_•" { found[(x, y)] = 1 }
-      if label.strip_prefix("×")?.to_int() is some(count) { found[(x, y)] = count }
-    }
-  }
-
-  found
-}
-
-fn Picture.robots_after(self, way: Direction) -> Map<(Int, Int), Int> {
-  (to_wall_x, to_wall_y) = match way {
-    :left => (-2, 0)
-    :right => (2, 0)
-    :up => (0, -1)
-    :down => (0, 1)
-  }
-
-  var after = Map<(Int, Int), Int>()
-  for (x, y), count in @robots() {
-    is_open = @lines[y + to_wall_y][x + to_wall_x] == ' '
-    after.get_or_insert(
-      if is_open { (x + 2 * to_wall_x, y + 2 * to_wall_y) } else { (x, y) },
-      0,
-    ) += count
-  }
-
-  after
-}
-
 test "each move does what the walls on the screen say, all the way to a finish" {
-  var player = Player.new(level: each(9, 10, 11), size: (77, 24)), rng = random.new(1)
-  var picture = Picture.new(player.press(""))
-  while picture.robots().size > 1 {
+  (level, size) = each(
+    (1, (80, 24)),
+    (4, (80, 24)),
+    (7, (120, 40)),
+    (2, (17, 10)),
+    (9, (77, 24)),
+    (10, (77, 24)),
+    (11, (77, 24)),
+  )
+  var player = Player.new(level, size), rng = random.new(1)
+  var seen = player.picture()
+  while seen.stacks.size > 1 {
     is_wandering = player.state.game.moves.size < 30
     way = (if is_wandering { rng.choice(Direction.all) } else { player.state.game.hint() })
       else panic("there's no move")
-    expected = picture.robots_after(way)
-    picture = Picture.new(player.press(arrow_bytes(way)))
-    expect picture.robots() == expected and expected.values().sum() == 12
+    expected = seen.moved(way)
+    player.press(arrow_bytes(way))
+    seen = player.picture()
+    expect seen == expected and seen.stacks.values().sum() == 12
   }
 
   expect player.press("").contains("Gathered in")
