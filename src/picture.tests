@@ -100,7 +100,7 @@ fn robots_in(inside: Str) -> Int? {
   digits.first_bytes(2).trim().to_int() else panic("{inside} has no count")
 }
 
-table arrow_of(way: Direction) -> Str {
+pub table arrow_of(way: Direction) -> Str {
   :left  => "←"
   :right => "→"
   :up    => "↑"

@@ -146,6 +146,17 @@ test "a maze that's under way is only dropped by two presses of n" {
   expect player.press("n").contains("Moves 0")
 }
 
+test "a new maze is as large as its level and the present window allow" {
+  (window, columns, rows) =
+    each(((80, 24), 9, 5), ((36, 24), 8, 5), ((80, 13), 9, 4), ((17, 10), 4, 3))
+  (level, key) = each((3, "\r"), (4, "n"))
+  var player = Player.new(level, size: (29, 12))
+  player.press(player.solution_keys())
+  player.session.resize(window)
+  expect player.press(key).contains("Level 4   Moves 0")
+  expect (player.picture().columns, player.picture().rows) == (columns, rows)
+}
+
 test "after the window shrinks, n gives a maze that fits" {
   var player = Player.new(level: 8)
   player.session.resize((30, 10))
@@ -202,4 +213,174 @@ test "each move does what the walls on the screen say, all the way to a finish" 
   }
 
   expect player.press("").contains("Gathered in")
+}
+
+type Window = too_small | smallest | narrow | short | usual | large
+
+table size_of(window: Window) -> (Int, Int) {
+  :too_small => (24, 9)
+  :smallest  => (17, 10)
+  :narrow    => (22, 30)
+  :short     => (80, 10)
+  :usual     => (80, 24)
+  :large     => (110, 34)
+}
+
+type Action =
+  | arrow(Direction)
+  | undo
+  | restart
+  | hint
+  | new_maze
+  | enter
+  | other_key
+  | resize(Window)
+  | follow_hints
+
+type Actions = List<Action> where it.size <= 24
+
+// What a player expects, from the rules alone. `trail` has the start, and one picture for each
+// move.
+type Model {
+  window: (Int, Int),
+  level: Int,
+  to_beat: Int,
+  trail: List<Picture>,
+  hint: Direction? = none,
+  is_asked: Bool = false,
+}
+
+fn Model.now(self) -> Picture { @trail[@trail.size - 1] }
+
+fn Model.is_gathered(self) -> Bool { @now().stacks.size == 1 }
+
+// A square takes at least 4 columns and 2 lines. The rest is one outer wall and 3 lines of text.
+fn Model.can_see(self) -> Bool {
+  4 * @now().columns + 1 <= @window.0 and 2 * @now().rows + 4 <= @window.1
+}
+
+// Takes in a new maze, which has to fit the window once that's at least 17 by 10.
+fn Model.new(edit player: Player, window: (Int, Int), level: Int) -> Model {
+  player.session.resize((max(window.0, 17), max(window.1, 10)))
+  start = player.picture()
+  player.session.resize(window)
+  expect start.stacks.values() == List.filled(12, 1)
+  Model { window, level, to_beat: player.state.game.puzzle.solution.size, trail: [start] }
+}
+
+fn Model.move(edit self, way: Direction) {
+  next = @now().moved(way)
+  if not @is_gathered() and next != @now() { @trail.push(next) }
+  (@hint, @is_asked) = (none, false)
+}
+
+fn Model.go_back(edit self, moves: Int) {
+  @trail.truncate(max(moves, 0) + 1)
+  (@hint, @is_asked) = (none, false)
+}
+
+// Does it in both the program and the model, and compares them.
+fn Model.act(edit self, edit player: Player, action: Action) {
+  match action {
+    :arrow(way) => {
+      player.press(arrow_bytes(way))
+      if @can_see() { @move(way) }
+    }
+    :undo => {
+      player.press("u")
+      if @can_see() { @go_back(@trail.size - 2) }
+    }
+    :restart => {
+      player.press("r")
+      if @can_see() { @go_back(0) }
+    }
+    :hint => {
+      player.press("h")
+      if @can_see() and not @is_gathered() {
+        if @hint is some(way) {
+          @move(way)
+        } else {
+          (@hint, @is_asked) = (player.state.game.hint(), false)
+        }
+      }
+    }
+    :new_maze => {
+      player.press("n")
+      if @trail.size == 1 or @is_gathered() or @is_asked {
+        self = Model(edit player, @window, @level)
+      } else {
+        (@hint, @is_asked) = (none, true)
+      }
+    }
+    :enter => {
+      player.press("\r")
+      if @is_gathered() { self = Model(edit player, @window, @level + 1) }
+    }
+    :other_key => player.press("x \t")
+    :resize(window) => {
+      @window = size_of(window)
+      player.session.resize(@window)
+    }
+    :follow_hints => while @can_see() and player.state.game.hint() is some(way) {
+      @act(edit player, :arrow(way))
+    }
+  }
+
+  @check(player.look(0s))
+  expect player.state.game.moves.size == @trail.size - 1
+}
+
+fn Model.check(self, frame: Frame) {
+  if not @can_see() {
+    expect frame.text().contains("Enlarge the") and not frame.text().contains("█")
+    expect frame.text().contains(if @is_asked { "n again drops" } else { "n tries a smaller" })
+    return
+  }
+
+  expect Picture(frame) == if @hint is some(way) { @now().hinting(way) } else { @now() }
+
+  // A line that's too long for the window loses its end.
+  lines = frame.text().lines()
+  (moves, stacks) = (@trail.size - 1, @now().stacks.size)
+  score = "Level {@level}   Moves {moves}   To beat {@to_beat}   Stacks {stacks}"
+  expect lines[0].trim() == score.first_bytes(@window.0).trim()
+
+  words = if @is_gathered() {
+    "Gathered in {moves} move"
+  } else if @is_asked {
+    "Press n again"
+  } else if @hint is some(way) {
+    "Hint: {way.name} {picture.arrow_of(way)}"
+  } else {
+    "Use the walls"
+  }
+
+  expect lines[@window.1 - 2].trim().starts_with(words.first_bytes(@window.0).trim())
+}
+
+fn play_against_model(seed: u64, window: Window, actions: [Action]) {
+  var player = Player.new(size: size_of(window), seed: seed)
+  var model = Model(edit player, size_of(window), 1)
+  for action in actions { model.act(edit player, action) }
+}
+
+test "the screen agrees with a model after every key" (
+  seed: u64,
+  window: Window,
+  actions: Actions,
+) {
+  play_against_model(seed, window, actions)
+}
+
+test "the screen agrees with the model when each key is pressed in each state" {
+  lead_in: List<Action> = each(
+    [],
+    [:arrow(:right), :arrow(:down)],
+    [:arrow(:right), :hint],
+    [:arrow(:right), :new_maze],
+    [:follow_hints],
+  )
+  key: Action = each(:arrow(:left), :undo, :restart, :hint, :new_maze, :enter, :other_key)
+  window: Window = each(:usual, :short, :too_small)
+  play_against_model(1, :usual, lead_in + [:resize(window), key, :resize(:usual)])
 }
