@@ -84,3 +84,23 @@ test "a maze, its stacks and a hint can be read back, at any size" (
 
   expect Picture(frame) == real.hinting(way)
 }
+
+// Returns the screen position of the count on the only stack.
+fn count_position(layout: Layout, square: Square, slide: Slide?) -> Place {
+  var frame = Frame.new((40, 24))
+  draw_robots(edit frame, hook(), layout, robots_on([square]), slide)
+  for y, line in frame.text().lines() {
+    if line.char_list().find('×') is some(x) { return (x, y) }
+  }
+
+  panic("there's no stack")
+}
+
+test "a stack slides evenly to its next square, and one that a wall holds stays still" {
+  (square, way, quarters) = (each(hook().squares()), each(Direction.all), each(0..=4))
+  layout = Layout { left: 1, top: 2, pitch_x: 12, pitch_y: 8 }
+  from = count_position(layout, square, none)
+  to = count_position(layout, hook().step(square, way), none)
+  expect count_position(layout, square, Slide { way, percent: 25 * quarters })
+    == (from.0 + (to.0 - from.0) * quarters / 4, from.1 + (to.1 - from.1) * quarters / 4)
+}
