@@ -2,6 +2,8 @@
 import sockets { FakeSignals }
 import system { FakeEnv, FakeLog, FakeStdin, FakeStdout }
 import unix { FakeTerminal }
+import extra/tui
+import ./picture { Picture }
 
 with Env = FakeEnv.new(),
   Log = FakeLog.new(),
@@ -50,6 +52,22 @@ test "each run has a fresh maze, unless it's given a seed" {
   expect output_with([]) != output_with([])
   expect output_with(["--seed", "5"]) == output_with(["--seed", "5"])
   expect output_with(["--seed", "5"]) != output_with(["--seed", "5", "--level", "2"])
+}
+
+test "the first maze is of the level that's asked for, and fits the terminal" {
+  run_as_written()
+  (Terminal.columns, Terminal.rows) = (45, 14)
+
+  // A Picture counts squares by the floor's colors, and without these there are none.
+  Env.vars = Map.of_pairs([("TERM", "xterm-256color"), ("COLORTERM", "truecolor")])
+  drawn = output_with(["--level", "9"])
+
+  // The last frame is the one before the program leaves the alternate screen.
+  var screen = tui.Pane.new(45, 14, 0)
+  _ = screen.push(drawn.cut_bytes("\x1b[?1049l").0)
+  seen = Picture(screen.frame(0))
+  expect (seen.columns, seen.rows, seen.stacks.size) == (11, 5, 12)
+  expect screen.frame(0).text().contains("Level 9   Moves 0")
 }
 
 test "a level that doesn't exist is refused" {
