@@ -95,6 +95,23 @@ test "a screen of any size can be drawn, and q quits it" (width: u8, height: u8)
   expect player.session.has_quit()
 }
 
+test "the robots can be moved exactly if the window is at least 17 by 10" {
+  (width, height) = (each(0, 1, 16, 17, 80), each(0, 1, 9, 10, 24))
+  var player = Player.new(size: (width, height))
+  player.press("hh")
+  expect player.state.game.moves.size == (if width >= 17 and height >= 10 { 1 } else { 0 })
+}
+
+test "the move count turns to a warning once it's over the count to beat" {
+  var player = Player.new()
+  for made in 1..=12 {
+    expect player.press(arrow_bytes(if made % 2 == 1 { :right } else { :left }))
+      .contains("Moves {made} ")
+    warnings = player.look(0s).runs()[0].filter(run => run.style.color == palette.warning)
+    expect warnings.map(run => run.text).join("") == (if made > 10 { "{made}" } else { "" })
+  }
+}
+
 fn hinted_way(screen: Str) -> Direction? {
   Direction.all.first_where(way => screen.contains("Hint: {way.name}"))
 }
@@ -119,6 +136,9 @@ test "after wandering, the hints on the screen count down to a finish" (wanderin
   for left in reverse 1..=player.state.game.hints_to_finish() {
     way = hinted_way(player.press("h")) else panic("there's no hint")
     expect player.state.hint?.moves_left == left
+    player.session.resize((80, 12))
+    expect player.press("").contains("hints finish in {left} move")
+    player.session.resize((40, 12))
     player.press(arrow_bytes(way))
   }
 
@@ -398,6 +418,7 @@ fn Model.check(self, frame: Frame) {
   }
 
   expect lines[@window.1 - 2].trim().starts_with(words.first_bytes(@window.0).trim())
+  expect lines[@window.1 - 1].trim().starts_with(if @is_gathered() { "Enter" } else { "←↑↓→" })
 }
 
 fn play_against_model(seed: u64, window: Window, actions: [Action]) {
@@ -421,6 +442,7 @@ test "the screen agrees with the model when each key is pressed in each state" {
     [:arrow(:right), :hint],
     [:arrow(:right), :new_maze],
     [:follow_hints],
+    [:arrow(:right), :arrow(:left), :arrow(:right), :arrow(:left), :follow_hints],
   )
   key: Action = each(:arrow(:left), :undo, :restart, :hint, :new_maze, :enter, :other_key)
   window: Window = each(:usual, :short, :too_small)
