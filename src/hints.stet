@@ -167,10 +167,6 @@ pub fn solve(gaps: Gaps, start: Robots) -> List<Direction> {
   var moves = List<Direction>(), robots = start
   loop {
     invariant robots == start.after(gaps.maze, moves) and robots.are_in(gaps.maze)
-    invariant every made, way in moves {
-      hint(gaps, start.after(gaps.maze, moves[..made])) == some(way)
-    }
-
     decreases disorder(gaps, robots)
 
     way = hint(gaps, robots) else return moves

@@ -42,17 +42,9 @@ pub fn Maze.squares(self) -> List<Square> {
 
   var squares = List<Square>()
   for row in 0..@rows {
-    invariant squares.all_distinct(square => square)
     invariant every listed in squares { listed.row < row }
 
-    for column in 0..@columns {
-      invariant squares.all_distinct(square => square)
-      invariant every listed in squares {
-        listed.row < row or (listed.row == row and listed.column < column)
-      }
-
-      squares.push(Square { column, row })
-    }
+    for column in 0..@columns { squares.push(Square { column, row }) }
   }
 
   squares

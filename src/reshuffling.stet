@@ -49,6 +49,8 @@ proof fn same_squares_are_no_better(gaps: Gaps, before: Robots, after: Robots) {
   a = before.squares.find(after.squares[closest.a]) else return
   b = before.squares.find(after.squares[closest.b]) else return
   every_pair_is_listed(min(a, b), max(a, b))
+
+  // Either order has the same gap, which is where the table's symmetry is needed.
   prove Pair { a, b }.gap(gaps, before) == closest.gap(gaps, after)
   prove Pair { a: b, b: a }.gap(gaps, before) == closest.gap(gaps, after)
 }

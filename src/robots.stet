@@ -81,11 +81,6 @@ pub fn Robots.stacks(self) -> List<Stack> {
       any stack in stacks { stack.square == done }
     }
 
-    invariant stacks.all_distinct(stack => stack.square)
-    invariant every stack in stacks {
-      stack.count == @squares.count_of(stack.square) and stack.count > 0
-    }
-
     invariant stacks.sum(stack => stack.count)
       == @squares.count(other => @squares[..leader].has(other))
 
