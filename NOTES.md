@@ -10,9 +10,10 @@
    Another robot never is.
 2. There are always twelve robots. Those that meet stay together, and a stack shows how many it
    holds.
-3. Every maze that I'm offered has been solved, and the count to beat is that solution's length.
+3. Every maze that I'm offered has been solved, and the count to beat is that solution's length. It
+   ends with the move that gathers the robots.
 4. Wherever I've got the robots to, there's a hint, and following hints finishes the puzzle without
-   ever coming back to a position.
+   ever coming back to a position. A position is the squares in use, whichever robots are on them.
 5. Undo takes back exactly my last move, restart takes back all of them, and my move count is the
    number of moves that led to what I see.
 6. The screen shows the whole maze as it really is: a wall that I see stops a robot, and nothing
@@ -29,3 +30,4 @@
   That needs 17 columns and 10 lines. So a seed only repeats its mazes at the same window size.
 - If the window is too small for the maze, the program says so and takes no moves. The puzzle is
   kept until the window grows, or `n` replaces it.
+- A line of text that's too long for the window loses its end, even if that's part of the score.

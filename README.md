@@ -24,30 +24,55 @@ seldom the shortest.
 It needs a UTF-8 terminal, and is best at 80 by 24 or larger. It saves nothing.
 
 ## What's proved
+Each proof is about calls that return, and stops short of the keyboard and the screen.
 - **Moves.** Each robot steps one square, or stays if a wall is in its way, wherever the others
   are. A wall blocks both ways, nobody leaves the maze, and no move splits a stack.
-- **Solved mazes.** Every puzzle holds a solution that gathers its robots, and the count to beat is
-  that solution's length.
+- **Stacks.** The robots start on twelve different squares. Each square in use has one stack, whose
+  count is the number of robots there, and the counts add up to twelve.
+- **Solved mazes.** A puzzle has the maze and the start that it was made from, and a solution that
+  gathers its robots. The count to beat is that solution's length. Its moves are the hints' own,
+  each one moves a robot, and none comes after the finish.
 - **Hints.** Wherever the robots stand, there's a hint unless they're gathered. Following hints
-  always gathers them, and never brings them all back to where they were. A hint on show is always
-  the one for the current position. This rests on a table of distances that's checked each time a
-  maze is made, and a maze that failed the check wouldn't be offered.
-- **The count.** The robots are always where the counted moves lead. Undo drops the last move, and
-  restart drops them all. A puzzle is finished exactly when those moves gather the robots, and the
-  count is beaten exactly when they're fewer than the solution's.
+  always gathers them, and never returns to the same set of squares, even with robots swapped
+  around. A hint on show is always the one for the current position, and has the right number of
+  hints to go. All this rests on the table check below.
+- **The count.** The robots are always where the counted moves lead, and a move counts exactly if
+  it moves a robot before the finish. A puzzle is finished exactly when those moves gather the
+  robots. The count is beaten exactly when they're fewer than the solution's, and matched exactly
+  when they're as many.
+- **The actions that the keys call.** Undo drops the last move, and restart drops them all. Asking
+  for a hint moves nobody, and asking again plays it. None of those changes the puzzle or the level.
+  The next level only opens after a finish, and a maze that's under way is only dropped at the
+  second request in a row. A slide is always of the last counted move.
+- **Walls.** At every size of square, the character that's chosen for a side is a wall exactly if a
+  robot can't step that way, and the inside is left clear. A new maze fits the room that it was
+  made for, if that's at least 4 by 3 squares, and its layout stays inside the space it's given.
+
+## What's checked as it runs
+- Each maze's table of distances is checked for a move that brings any two robots closer. The search
+  that fills the table isn't proved. A maze that failed the check would cause a panic, and wouldn't
+  be offered.
+- Indexes and arithmetic keep a guard wherever the compiler can't show that they're safe. Only
+  finding a hint is proved never to panic.
 
 ## What's only tested
-- That generated mazes are connected and pass that check, that the robots start apart, and that the
-  levels get harder.
-- The keys, and all that's drawn, including the number on each stack. One test reads the walls and
-  the robots from the screen, and predicts each move from those alone.
+- That generated mazes are connected and pass that check, that they're as large as their level and
+  the window allow, and that the levels get harder.
+- Which key calls which action, that the window's real size is passed on, and all that reaches the
+  screen: the walls and their corners, the number on each stack, the hint's arrows, the score and
+  the messages. Tests read those back from the screen, in windows of many sizes, and compare them
+  with a model after each key. The model takes the hint and the count to beat from the program.
+- That a sliding stack keeps to its path, and that one which a wall holds stays still.
 - The built program, which test/run.stet plays through all 14 levels on a pseudo-terminal.
+
+Most colors, and the look of the larger robots, have no check.
 
 ## The code
 | In src/ | What it has |
 |-|-|
 | maze, robots | The walls, and how the robots move |
-| gaps, hints | How many moves join two squares, and the hints that follow from that, with their proof |
+| gaps, hints, reshuffling | How many moves join two squares, and the hints that follow from that, with their proof |
 | carve, puzzle, levels | Random mazes, solved puzzles and the difficulty curve |
 | game, app | An attempt at one puzzle, and the state of the interface |
 | view, board, sprites, palette | The keys and the drawing |
+| picture.tests | Reads a maze back from the screen, for the other tests |
