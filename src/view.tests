@@ -252,6 +252,21 @@ test "a narrow window still lists every key" {
   expect player.press("").contains("←↑↓→ hint undo restart new maze quit")
 }
 
+fn numbers_in(line: Str) -> List<Int> {
+  line.char_list()
+    .split_where(char => not char.is_digit())
+    .filter_map(digits => digits.map(digit => "{digit}").join("").to_int())
+}
+
+test "a narrow window shows the whole of the count to beat, and of the margin" {
+  var player = Player.new(size: (30, 12))
+  player.press("{right}\x1b[D".repeat(10))
+  lines = player.press("hh".repeat(player.state.game.hints_to_finish())).lines()
+  expect (player.state.game.moves.size, player.state.game.puzzle.count_to_beat()) == (29, 10)
+  expect numbers_in(lines[0]) == [1, 29, 10]
+  expect numbers_in(lines[10]).last() == 19
+}
+
 test "each move does what the walls on the screen say, all the way to a finish" {
   (level, size) = each(
     (1, (80, 24)),
