@@ -292,15 +292,17 @@ test "each move does what the walls on the screen say, all the way to a finish" 
   expect player.press("").contains("Gathered in")
 }
 
-type Window = too_small | smallest | narrow | short | usual | large
+type Width = Int where 17 <= it <= 80
+type Window = too_small | smallest | narrow | short | usual | large | strip(Width)
 
 table size_of(window: Window) -> (Int, Int) {
-  :too_small => (24, 9)
-  :smallest  => (17, 10)
-  :narrow    => (22, 30)
-  :short     => (80, 10)
-  :usual     => (80, 24)
-  :large     => (110, 34)
+  :too_small    => (24, 9)
+  :smallest     => (17, 10)
+  :narrow       => (22, 30)
+  :short        => (80, 10)
+  :usual        => (80, 24)
+  :large        => (110, 34)
+  :strip(width) => (width, 12)
 }
 
 type Action =
@@ -403,37 +405,72 @@ fn Model.act(edit self, edit player: Player, action: Action) {
     }
   }
 
-  @check(player.look(0s))
+  @check(player.look(0s), player.state.game.hints_to_finish())
   expect player.state.game.moves.size == @trail.size - 1
 }
 
-fn Model.check(self, frame: Frame) {
-  if not @can_see() {
-    expect frame.text().contains("Enlarge the") and not frame.text().contains("█")
-    expect frame.text().contains(if @is_asked { "n again drops" } else { "n tries a smaller" })
-    return
-  }
+// A line is given in full if there's room. However it's shortened, it keeps the words that matter,
+// and shows no number but the true ones.
+fn Model.check_line(self, shown: Str, full: Str, needed: [Str]) {
+  if full.char_count() <= @window.0 { expect shown.trim() == full }
+  for words in needed { expect shown.lower_ascii().contains(words) }
+  expect numbers_in(shown).all(number => numbers_in(full).has(number))
+}
 
+fn Model.check(self, frame: Frame, hints_to_finish: Int) {
+  if not @can_see() { return @check_too_small(frame) }
   expect Picture(frame) == if @hint is some(way) { @now().hinting(way) } else { @now() }
 
-  // A line that's too long for the window loses its end.
   lines = frame.text().lines()
   (moves, stacks) = (@trail.size - 1, @now().stacks.size)
-  score = "Level {@level}   Moves {moves}   To beat {@to_beat}   Stacks {stacks}"
-  expect lines[0].trim() == score.first_bytes(@window.0).trim()
+  @check_line(lines[0], "Level {@level}   Moves {moves}   To beat {@to_beat}   Stacks {stacks}", [])
+  expect numbers_in(lines[0]).first_items(3) == [@level, moves, @to_beat]
 
-  words = if @is_gathered() {
-    "Gathered in {moves} move"
-  } else if @is_asked {
-    "Press n again"
-  } else if @hint is some(way) {
-    "Hint: {way.name} {picture.arrow_of(way)}"
+  @check_message(lines[@window.1 - 2], hints_to_finish)
+
+  keys = frame.runs()[@window.1 - 1].filter(run => run.style.bold).map(run => run.text).join("")
+  expect keys.trim() == if @is_gathered() { "Enter u r n q" } else { "←↑↓→ h u r n q" }
+}
+
+fn Model.check_too_small(self, frame: Frame) {
+  lines = frame.text().lines().filter(line => not line.is_blank())
+  expect lines.size == 3
+  @check_line(lines[0], "Enlarge the window", ["enlarge", "window"])
+  if @is_asked {
+    @check_line(lines[1], "n again drops this maze", ["n again drops"])
   } else {
-    "Use the walls"
+    @check_line(lines[1], "n tries a smaller maze", ["smaller maze"])
   }
 
-  expect lines[@window.1 - 2].trim().starts_with(words.first_bytes(@window.0).trim())
-  expect lines[@window.1 - 1].trim().starts_with(if @is_gathered() { "Enter" } else { "←↑↓→" })
+  @check_line(lines[2], "q quits", [])
+}
+
+fn Model.check_message(self, shown: Str, hints_to_finish: Int) {
+  if @is_gathered() {
+    @check_verdict(shown)
+  } else if @is_asked {
+    @check_line(shown, "Press n again to drop this maze, or just play on.", ["n again", "drop"])
+  } else if @hint is some(way) {
+    (hint, left) =
+      ("{way.name} {picture.arrow_of(way)}", hints_to_finish.with_noun("move", "moves"))
+    @check_line(shown, "Hint: {hint}  (h plays it, and hints finish in {left})", ["hint: {hint}"])
+  } else {
+    @check_line(shown, "Use the walls to bring all twelve robots together on one square.", [
+      "robots",
+    ])
+  }
+}
+
+fn Model.check_verdict(self, shown: Str) {
+  moves = @trail.size - 1
+  (gathered, over) = ("Gathered in {moves.with_noun("move", "moves")}!", moves - @to_beat)
+  if over > 0 {
+    @check_line(shown, "{gathered} That's {over} over the count.", ["{over} over"])
+  } else if over == 0 {
+    @check_line(shown, "{gathered} You matched the count.", ["matched"])
+  } else {
+    @check_line(shown, "{gathered} You beat the count by {-over}!", ["beat", "by {-over}"])
+  }
 }
 
 fn play_against_model(seed: u64, window: Window, actions: [Action]) {
@@ -462,4 +499,22 @@ test "the screen agrees with the model when each key is pressed in each state" {
   key: Action = each(:arrow(:left), :undo, :restart, :hint, :new_maze, :enter, :other_key)
   window: Window = each(:usual, :short, :too_small)
   play_against_model(1, :usual, lead_in + [:resize(window), key, :resize(:usual)])
+}
+
+test "the score, the message and the keys are true and complete at every width" {
+  shortcut = best_finish(Player.new(size: size_of(:smallest)).state.game)
+  expect shortcut.outcome() == :beaten
+
+  pacing: List<Action> =
+    List.filled_by(120, made => :arrow(if made % 2 == 0 { :left } else { :right }))
+  lead_in: List<Action> = each(
+    [],
+    [:hint],
+    [:arrow(:right), :new_maze],
+    [:follow_hints],
+    shortcut.moves.map(way => Action.arrow(way)),
+    pacing + [:follow_hints],
+  )
+  widths: List<Action> = List.filled_by(64, extra => :resize(:strip(17 + extra)))
+  play_against_model(1, :smallest, lead_in + widths)
 }
