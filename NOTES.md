@@ -30,4 +30,5 @@
   That needs 17 columns and 10 lines. So a seed only repeats its mazes at the same window size.
 - If the window is too small for the maze, the program says so and takes no moves. The puzzle is
   kept until the window grows, or `n` replaces it.
-- A line of text that's too long for the window loses its end, even if that's part of the score.
+- Text is never cut off. A narrow window gets shorter words, and leaves out the number of stacks and
+  of hints to go. In the narrowest, `3/10` is 3 moves with 10 to beat, and keys are just letters.

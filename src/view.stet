@@ -15,6 +15,10 @@ const slide_time = 100ms
 const celebration_time = 2s
 const frame_time = 20ms
 
+// Ways to put one line of text, longest first. The last has to fit the narrowest window that can
+// show a maze, which is 17 columns.
+type Wordings = List<List<Run>>
+
 table arrow_key(way: Direction) -> Key {
   :left  => :left
   :right => :right
@@ -88,22 +92,26 @@ fn draw(edit frame: Frame, state: App, now: Duration) {
     board.draw_arrows(edit frame, ground, layout, state.game.robots, hint.way)
   }
 
-  put_centered(edit frame, 0, score(state))
-  put_centered(edit frame, frame.rows - 2, [message(state)])
-  put_centered(edit frame, frame.rows - 1, key_list(state.game, frame.columns))
+  put_line(edit frame, 0, score(state))
+  put_line(edit frame, frame.rows - 2, message(state))
+  put_line(edit frame, frame.rows - 1, key_list(state.game))
 }
 
 fn draw_too_small(edit frame: Frame, state: App) {
-  offer = if state.is_confirming_new_maze {
-    "n again drops this maze"
+  offer: List<Text> = if state.is_confirming_new_maze {
+    ["n again drops this maze", "n again drops it", "n drops it"]
   } else {
-    "n tries a smaller maze"
+    ["n tries a smaller maze", "n: smaller maze"]
   }
 
-  lines = ["Enlarge the window", offer, "q quits"]
-  for index, line in lines {
-    put_centered(edit frame, frame.rows / 2 - 1 + index, [bold(line, palette.text)])
-  }
+  middle = frame.rows / 2
+  put_line(
+    edit frame,
+    middle - 1,
+    all_bold(["Enlarge the window", "Enlarge window", "Enlarge"], palette.text),
+  )
+  put_line(edit frame, middle, all_bold(offer, palette.text))
+  put_line(edit frame, middle + 1, all_bold(["q quits", "q"], palette.text))
 }
 
 // Each level's walls have their own colors, which spin twice around the wheel at a finish.
@@ -111,49 +119,71 @@ fn wall_hue(state: App, now: Duration) -> Int {
   110 + 67 * state.level + 720 * (celebration_percent(state, now) else 0) / 100
 }
 
-fn score(state: App) -> List<Run> {
-  (made, to_beat) = (state.game.moves.size, state.game.puzzle.count_to_beat())
+fn score(state: App) -> Wordings {
+  (made, count) = (state.game.moves.size, state.game.puzzle.count_to_beat())
+  level = bold("{state.level}", palette.text)
+  moves = bold("{made}", if made > count { palette.warning } else { palette.text })
+  to_beat = bold("{count}", palette.gold)
+  stacks = bold("{state.game.robots.stacks().size}", palette.text)
   [
-    plain("Level "),
-    bold("{state.level}", palette.text),
-    plain("   Moves "),
-    bold("{made}", if made > to_beat { palette.warning } else { palette.text }),
-    plain("   To beat "),
-    bold("{to_beat}", palette.gold),
-    plain("   Stacks "),
-    bold("{state.game.robots.stacks().size}", palette.text),
+    [
+      plain("Level "),
+      level,
+      plain("   Moves "),
+      moves,
+      plain("   To beat "),
+      to_beat,
+      plain("   Stacks "),
+      stacks,
+    ],
+    [plain("Level "), level, plain("  Moves "), moves, plain("  To beat "), to_beat],
+    [plain("Level "), level, plain("  "), moves, plain("/"), to_beat],
+    [plain("L"), level, plain(" "), moves, plain("/"), to_beat],
   ]
 }
 
-fn message(state: App) -> Run {
-  if verdict(state.game) is some(words) { return bold(words, palette.gold) }
+fn message(state: App) -> Wordings {
+  if verdict(state.game) is some(words) { return all_bold(words, palette.gold) }
   if state.is_confirming_new_maze {
-    return bold("Press n again to drop this maze, or just play on.", palette.warning)
+    return all_bold(
+      [
+        "Press n again to drop this maze, or just play on.",
+        "Press n again to drop this maze.",
+        "n again drops it",
+      ],
+      palette.warning,
+    )
   }
 
   if state.hint is some(hint) {
+    advice = "Hint: {hint.way.name} {board.arrow(hint.way)}"
     remaining = hint.moves_left.with_noun("move", "moves")
-    return bold(
-      "Hint: {hint.way.name} {board.arrow(hint.way)}  (h plays it, and hints finish in {remaining})",
+    return all_bold(
+      ["{advice}  (h plays it, and hints finish in {remaining})", "{advice}  (h plays it)", advice],
       palette.gold,
     )
   }
 
-  plain("Use the walls to bring all twelve robots together on one square.")
+  [
+    [plain("Use the walls to bring all twelve robots together on one square.")],
+    [plain("Use the walls to gather the robots.")],
+    [plain("Gather the robots")],
+  ]
 }
 
-fn verdict(played: Game) -> Text? {
+fn verdict(played: Game) -> List<Text>? {
   (made, to_beat) = (played.moves.size, played.puzzle.count_to_beat())
-  comparison = match try played.outcome() {
-    :beaten => "You beat the count by {to_beat - made}!"
-    :matched => "You matched the count."
-    :over => "That's {made - to_beat} over the count."
+  (comparison, brief) = match try played.outcome() {
+    :beaten => ("You beat the count by {to_beat - made}!", "Beat it by {to_beat - made}!")
+    :matched => ("You matched the count.", "Matched it.")
+    :over => ("That's {made - to_beat} over the count.", "{made - to_beat} over.")
   }
 
-  "Gathered in {made.with_noun("move", "moves")}! {comparison}"
+  gathered = "Gathered in {made.with_noun("move", "moves")}!"
+  ["{gathered} {comparison}", "{gathered} {brief}", "Gathered! {brief}", brief]
 }
 
-fn key_list(played: Game, width: Size) -> List<Run> {
+fn key_list(played: Game) -> Wordings {
   var keys: List<(Str, Str)> = if played.outcome() is none {
     [("←↑↓→", "move"), ("h", "hint")]
   } else {
@@ -161,14 +191,23 @@ fn key_list(played: Game, width: Size) -> List<Run> {
   }
 
   keys.extend([("u", "undo"), ("r", "restart"), ("n", "new maze"), ("q", "quit")])
-  full = keys.flat_map(((key, action)) => [bold(" {key}", palette.text), plain(" {action} ")])
-  if tui.row_width(full) <= width { return full }
+  var wordings: Wordings = [
+    keys.flat_map(((key, action)) => [bold(" {key}", palette.text), plain(" {action} ")]),
+  ]
 
-  // In a narrow window, a letter just stands out at the start of its action.
-  keys.flat_map(((key, action)) => [
-    bold(" {key}", palette.text),
-    plain(action.strip_prefix(key) else ""),
-  ])
+  // In a narrow window, a letter just stands out at the start of its action. In a narrower one, the
+  // last keys are only their letters.
+  for spelled_out in reverse 0..=keys.size {
+    var runs = List<Run>()
+    for index, (key, action) in keys {
+      runs.push(bold(" {key}", palette.text))
+      if index < spelled_out and action.strip_prefix(key) is some(rest) { runs.push(plain(rest)) }
+    }
+
+    wordings.push(runs)
+  }
+
+  wordings
 }
 
 fn plain(text: Str) -> Run {
@@ -179,7 +218,11 @@ fn bold(text: Str, color: Color) -> Run {
   Run { text, style: Style { color, background: palette.night, bold: true } }
 }
 
-// A line that's too long loses its end, and not its start.
-fn put_centered(edit frame: Frame, line: Int, runs: [Run]) {
-  frame.put_row(max((frame.columns - tui.row_width(runs)) / 2, 0), line, runs)
+fn all_bold(texts: [Text], color: Color) -> Wordings { texts.map(text => [bold(text, color)]) }
+
+// Centers the first wording that fits. None is ever cut off, since part of a number reads as
+// another number.
+fn put_line(edit frame: Frame, line: Int, wordings: Wordings) {
+  runs = wordings.first_where(wording => tui.row_width(wording) <= frame.columns) else return
+  frame.put_row((frame.columns - tui.row_width(runs)) / 2, line, runs)
 }

@@ -173,8 +173,10 @@ test "a new maze is as large as its level and the present window allow" {
   var player = Player.new(level, size: (29, 12))
   player.press(player.solution_keys())
   player.session.resize(window)
-  expect player.press(key).contains("Level 4   Moves 0")
+  player.press(key)
   expect (player.picture().columns, player.picture().rows) == (columns, rows)
+  player.session.resize((80, 24))
+  expect player.press("").contains("Level 4   Moves 0")
 }
 
 test "after the window shrinks, n gives a maze that fits" {
@@ -289,6 +291,7 @@ test "each move does what the walls on the screen say, all the way to a finish" 
     expect seen == expected and seen.stacks.values().sum() == 12
   }
 
+  player.session.resize((80, 24))
   expect player.press("").contains("Gathered in")
 }
 
