@@ -74,3 +74,13 @@ test "a level that doesn't exist is refused" {
   Env.arguments = ["--level", each("0", "15", "x")]
   expect main() == 2
 }
+
+test "the labels aren't dark blue on black where there are only 16 colors" {
+  run_as_written()
+  Env.vars = Map.of_pairs([("TERM", each("linux", "screen", "xterm"))])
+  var screen = tui.Pane.new(80, 24, 0)
+  _ = screen.push(output_with([]).cut_bytes("\x1b[?1049l").0)
+  label =
+    screen.row(0).first_where(run => run.text.contains("To beat")) else panic("there's no score")
+  expect (label.style.color, label.style.background) != (:blue, :black)
+}
