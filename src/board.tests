@@ -1,5 +1,6 @@
 import random
 import ./carve { Shape }
+import ./contrast
 import ./helpers { at, hook, robots_on }
 import ./maze { Columns, Rows }
 import ./picture { Picture, Place }
@@ -49,6 +50,12 @@ test "an arrow marks the doorway of each stack that can move" {
     "█           █",
     "█▄▄▄▄▄▄▄▄▄▄▄█",
   ]
+}
+
+test "walls of any hue stand out from the floor" {
+  var frame = Frame.new((13, 5))
+  draw_maze(edit frame, hook(), Layout.fit(hook(), 13, 5) else panic("it fits"), each(0..360))
+  contrast.check(frame)
 }
 
 // How many more columns or lines there are than the smallest squares would need.

@@ -1,5 +1,6 @@
 // A Session runs the view with no terminal.
 import random
+import ./contrast
 import ./helpers { best_finish }
 import ./picture { Grid, Picture, Place }
 
@@ -247,6 +248,14 @@ test "the walls change color at a finish, and then the screen rests" {
   expect player.look(frame_time).runs() != player.look(frame_time).runs()
   player.look(celebration_time)
   expect player.session.next_timeout() is none
+}
+
+test "every screen can be read, whether the terminal has 16 colors or millions" {
+  var player = Player.new(size: each((80, 24), (25, 12), (16, 9)))
+  for keys in ["", "h", right, "n", "\x1b[D{right}".repeat(6), "hh".repeat(30)] {
+    player.press(keys)
+    contrast.check(player.look(0s))
+  }
 }
 
 test "a narrow window still lists every key" {
