@@ -4,7 +4,7 @@ import extra/tui { Color }
 pub const night = Color.rgb(14, 14, 26)
 pub const floors = [Color.rgb(20, 20, 36), Color.rgb(31, 31, 52)]
 pub const text = Color.rgb(236, 236, 248)
-pub const muted = Color.rgb(150, 150, 180)
+pub const muted = Color.rgb(160, 160, 176)  // Any bluer, and 16 colors would make it dark blue.
 pub const warning = Color.rgb(255, 128, 112)
 pub const gold = Color.rgb(255, 208, 64)
 
