@@ -30,6 +30,11 @@ pub fn Layout.fit(shown: Maze, width: Size, height: Size) -> Layout? {
       and layout.top + layout.pitch_y * shown.rows < height
   }
 
+  // The maze fills the space one way or the other, as nearly as whole cells allow.
+  claim if result is some(layout) {
+    (layout.pitch_x + 1) * shown.columns >= width or (layout.pitch_y + 1) * shown.rows >= height
+  }
+
   // Every square has room for "×12" inside its walls.
   claim if result is some(layout) { layout.pitch_x > 3 and layout.pitch_y > 1 }
 

@@ -433,6 +433,11 @@ fn Model.check(self, frame: Frame, hints_to_finish: Int) {
   if not @can_see() { return @check_too_small(frame) }
   expect Picture(frame) == if @hint is some(way) { @now().hinting(way) } else { @now() }
 
+  // Larger squares wouldn't fit, either across the window or between the lines of text.
+  grid = Grid(frame)
+  expect (grid.pitch_x + 1) * grid.columns + 1 > @window.0
+    or (grid.pitch_y + 1) * grid.rows + 4 > @window.1
+
   lines = frame.text().lines()
   (moves, stacks) = (@trail.size - 1, @now().stacks.size)
   @check_line(lines[0], "Level {@level}   Moves {moves}   To beat {@to_beat}   Stacks {stacks}", [])
@@ -509,7 +514,7 @@ test "the screen agrees with the model when each key is pressed in each state" {
     [:arrow(:right), :arrow(:left), :arrow(:right), :arrow(:left), :follow_hints],
   )
   key: Action = each(:arrow(:left), :undo, :restart, :hint, :new_maze, :enter, :other_key)
-  window: Window = each(:usual, :short, :too_small)
+  window: Window = each(:usual, :short, :large, :too_small)
   play_against_model(1, :usual, lead_in + [:resize(window), key, :resize(:usual)])
 }
 
