@@ -1,14 +1,5 @@
 import random
-
-fn reachable_squares(carved: Maze) -> Size {
-  var reached: List<Square> = [Square { column: 0, row: 0 }], done = 0
-  while done < reached.size {
-    for way in Direction.all { reached.push_unique(carved.step(reached[done], way)) }
-    done += 1
-  }
-
-  reached.size
-}
+import ./helpers { reachable_squares }
 
 fn wall_count(carved: Maze) -> Int {
   carved.squares().sum(square => Direction.all.count(side => carved.has_wall(square, side)))

@@ -1,6 +1,6 @@
 import random
 import ./carve { Shape }
-import ./helpers { at, hook, maze_of }
+import ./helpers { at, hook, maze_of, reachable_squares }
 import ./maze { Columns, Rows }
 
 // Tries every sequence of moves, shortest first.
@@ -39,4 +39,36 @@ test "each gap is the fewest moves that join its pair" (seed: Int, shape: Shape)
 test "every carved maze is accepted" (seed: Int, columns: Columns, rows: Rows, shape: Shape) {
   var rng = random.new(seed)
   expect Gaps.measure(carve.random_maze(edit rng, columns, rows, shape)) is not none
+}
+
+test "a maze with any walls at all is accepted exactly if it's in one piece" (
+  seed: Int,
+  columns: Columns,
+  rows: Rows,
+) {
+  var rng = random.new(seed), ground = Maze.new(columns, rows)
+  openness = 60 + rng.below(40)
+  for square in ground.squares() {
+    for side in [Direction.right, Direction.down] {
+      if ground.neighbor(square, side) is not none and rng.below(100) < openness {
+        ground.remove_wall(square, side)
+      }
+    }
+  }
+
+  is_in_one_piece = reachable_squares(ground) == columns * rows
+  expect (Gaps.measure(ground) is not none) == is_in_one_piece
+}
+
+test "the largest maze is accepted even if it's one long corridor" {
+  var ground = Maze.new(max_columns, max_rows)
+  for square in ground.squares() {
+    turn = if square.row % 2 == 0 { max_columns - 1 } else { 0 }
+    if square.column < max_columns - 1 { ground.remove_wall(square, :right) }
+    if square.column == turn and square.row < max_rows - 1 { ground.remove_wall(square, :down) }
+  }
+
+  gaps = Gaps.measure(ground) else panic("it's connected")
+  (first, last) = (at(0, 0), at(0, max_rows - 1))
+  expect gaps.between(first, last) == fewest_moves(ground, first, last)
 }

@@ -27,6 +27,17 @@ pub fn hook() -> Maze {
   ])
 }
 
+// Counts the squares that can be reached from the top left.
+pub fn reachable_squares(ground: Maze) -> Size {
+  var reached: List<Square> = [Square { column: 0, row: 0 }], done = 0
+  while done < reached.size {
+    for way in Direction.all { reached.push_unique(ground.step(reached[done], way)) }
+    done += 1
+  }
+
+  reached.size
+}
+
 // Deals the twelve robots out over these squares.
 pub fn robots_on(squares: [Square]) -> Robots {
   var dealt = [squares[0]; robot_count]
