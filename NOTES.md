@@ -3,7 +3,14 @@
 ## Open questions
 - SPEC.md asks for "a move count to beat" but makes no claim about the shortest solution. So a
   count may now and then be one that can be matched and not beaten. Matching is reported as its own
-  result, and any finish opens the next level.
+  result, and any finish opens the next level. In 100 mazes at each of the first three levels, 8 at
+  level 1 couldn't be beaten, and none at the other two. Should those be withheld? That would take a
+  search for a shorter solution, which is only practical in small mazes.
+- SPEC.md says that mazes "get trickier", but a small window limits their size. At 40 by 12 the
+  counts stop rising after level 6 or 8, and levels 9 and 10 are easier than level 8. Should the
+  program ask for a larger window at those levels, and not shrink the maze?
+- In a window under 17 by 10, `n` still replaces the maze, though no maze can be shown there. Should
+  it do nothing, so that the player's maze is kept?
 
 ## Rules that must always hold
 1. When I press an arrow, every robot steps one square that way, unless a wall is in its way.
@@ -18,6 +25,7 @@
    number of moves that led to what I see.
 6. The screen shows the whole maze as it really is: a wall that I see stops a robot, and nothing
    else does.
+7. Whenever I can see the maze, I can read my moves and the count to beat, and no number is cut off.
 
 ## Other rules
 - A key that moves no robot isn't counted as a move.

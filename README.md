@@ -42,11 +42,13 @@ Each proof is about calls that return, and stops short of the keyboard and the s
   when they're as many.
 - **The actions that the keys call.** Undo drops the last move, and restart drops them all. Asking
   for a hint moves nobody, and asking again plays it. None of those changes the puzzle or the level.
-  The next level only opens after a finish, and a maze that's under way is only dropped at the
-  second request in a row. A slide is always of the last counted move.
+  The next level only opens after a finish, and a maze that's under way is only dropped at a
+  second request, with no move, undo, restart or hint in between. A slide is always of the last
+  counted move.
 - **Walls.** At every size of square, the character that's chosen for a side is a wall exactly if a
   robot can't step that way, and the inside is left clear. A new maze fits the room that it was
   made for, if that's at least 4 by 3 squares, and its layout stays inside the space it's given.
+  The layout fills that space across or down, as nearly as whole characters allow.
 
 ## What's checked as it runs
 - Each maze's table of distances is checked for a move that brings any two robots closer. The search
@@ -57,15 +59,20 @@ Each proof is about calls that return, and stops short of the keyboard and the s
 
 ## What's only tested
 - That generated mazes are connected and pass that check, that they're as large as their level and
-  the window allow, and that the levels get harder.
+  the window allow, that each is a new one, and that the levels get harder at 80 by 24.
 - Which key calls which action, that the window's real size is passed on, and all that reaches the
   screen: the walls and their corners, the number on each stack, the hint's arrows, the score and
   the messages. Tests read those back from the screen, in windows of many sizes, and compare them
-  with a model after each key. The model takes the hint and the count to beat from the program.
+  with a model after each key. The model takes the hint, the number of hints to go and the count to
+  beat from the program.
+- That a window of any width from 17 columns shows the score, the message and every key, and no
+  wrong number.
+- That the words, walls and robots stand out from their background with 16 colors, 256 or millions.
+  A terminal's own theme can change the 16.
 - That a sliding stack keeps to its path, and that one which a wall holds stays still.
 - The built program, which test/run.stet plays through all 14 levels on a pseudo-terminal.
 
-Most colors, and the look of the larger robots, have no check.
+Which hue each thing has, and the look of the larger robots, have almost no check.
 
 ## The code
 | In src/ | What it has |
@@ -76,3 +83,4 @@ Most colors, and the look of the larger robots, have no check.
 | game, app | An attempt at one puzzle, and the state of the interface |
 | view, board, sprites, palette | The keys and the drawing |
 | picture.tests | Reads a maze back from the screen, for the other tests |
+| contrast.tests | Checks that a screen's colors can be told apart, for the other tests |
