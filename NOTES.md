@@ -6,9 +6,9 @@
   result, and any finish opens the next level. In 100 mazes at each of the first three levels, 8 at
   level 1 couldn't be beaten, and none at the other two. Should those be withheld? That would take a
   search for a shorter solution, which is only practical in small mazes.
-- SPEC.md says that mazes "get trickier", but a small window limits their size. At 40 by 12 the
-  counts stop rising after level 6 or 8, and levels 9 and 10 are easier than level 8. Should the
-  program ask for a larger window at those levels, and not shrink the maze?
+- SPEC.md says that mazes "get trickier", but a small window limits their size. At 40 by 12 no
+  level is harder than 8, and 9 and 10 are about as easy as 6. Should the program ask for a larger
+  window at those levels, and not shrink the maze?
 - In a window under 17 by 10, `n` still replaces the maze, though no maze can be shown there. Should
   it do nothing, so that the player's maze is kept?
 
