@@ -187,6 +187,72 @@ test "after the window shrinks, n gives a maze that fits" {
   expect player.press("n").count("•_•") == 12
 }
 
+const five_moves = [Direction.left, :up, :right, :down, :left]
+
+fn five_moves_into_level_14() -> Player {
+  var player = Player.new(level: 14)
+  for way in five_moves { player.press(arrow_bytes(way)) }
+  player
+}
+
+fn lines_with_text(screen: Str) -> List<Str> {
+  screen.lines().map(line => line.trim()).filter(line => not line.is_empty())
+}
+
+test "a window too small for any maze doesn't offer n, and n keeps the maze that's under way" {
+  var player = five_moves_into_level_14()
+  before = player.press("")
+  player.session.resize((80, 9))
+  screens = [player.press(""), player.press("n"), player.press("n")]
+  player.session.resize((80, 24))
+  expect player.press("").contains("Moves 5   To beat 139") and player.press("") == before
+  expect player.press("u").contains("Moves 4 ")
+  expect lines_with_text(screens[0]) == ["Enlarge the window", "q quits"]
+  expect screens.all(screen => screen == screens[0])
+}
+
+test "in a window too small for any maze, n keeps an untouched maze, and the seed's next one" {
+  var player = Player.new(level: 14), never_shrunk = Player.new(level: 14)
+  before = player.press("")
+  player.session.resize((16, 24))
+  player.press("nnn")
+  player.session.resize((80, 24))
+  expect player.press("") == before and before.contains("To beat 139")
+  next = player.press("n")
+  expect next == never_shrunk.press("n") and next.contains("To beat 137")
+}
+
+test "in a window too small for any maze, Enter and n keep a finished maze" {
+  var player = Player.new(level: 8)
+  before = player.press("hh".repeat(50))
+  expect before.contains("Level 8 ") and before.contains("Gathered in 50 moves!")
+  player.session.resize((80, 9))
+  player.press("\rn")
+  player.session.resize((80, 24))
+  expect player.press("") == before
+  expect player.press("\r").contains("Level 9   Moves 0   To beat 59 ")
+}
+
+test "in a window too small for any maze, n doesn't answer the question that was on show" {
+  var player = five_moves_into_level_14()
+  player.press("n")
+  player.session.resize((80, 9))
+  player.press("n")
+  player.session.resize((80, 24))
+  screen = player.press("")
+  expect screen.contains("Moves 5 ")
+  expect screen.contains("Press n again to drop this maze, or just play on.")
+  expect player.press("n").contains("Moves 0   To beat 137")
+}
+
+test "a window of exactly 17 by 10 offers a smaller maze, and n gives it" {
+  var player = five_moves_into_level_14()
+  player.session.resize((17, 10))
+  expect player.press("").contains("n: smaller maze")
+  expect player.press("nn").lines()[0].trim() == "Level 14  0/16"
+  expect (player.picture().columns, player.picture().rows) == (4, 3)
+}
+
 test "robots slide to their squares, and then the screen rests" {
   var player = Player.new()
   start = player.press("")
