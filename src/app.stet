@@ -100,7 +100,7 @@ pub fn App.ask_for_hint(edit self, now: Duration) {
 }
 
 pub fn App.next_level(edit self, room: Room) {
-  claim if (old @game.robots).are_gathered() {
+  claim if room.holds_a_maze() and (old @game.robots).are_gathered() {
     @begins(old @level + 1, room) and @has_no_prompt()
   } else {
     identical(self, old self)
@@ -112,7 +112,9 @@ pub fn App.next_level(edit self, room: Room) {
 // Undo can't bring a maze back, so one that's under way is only dropped at the second request.
 pub fn App.ask_for_new_maze(edit self, room: Room) {
   spec has_work_to_lose = old @game.moves.size > 0 and not (old @game.robots).are_gathered()
-  claim if has_work_to_lose and not old @is_confirming_new_maze {
+  claim if not room.holds_a_maze() {
+    identical(self, old self)
+  } else if has_work_to_lose and not old @is_confirming_new_maze {
     @continues(old self, old @game.moves) and @is_confirming_new_maze and @hint is none
   } else {
     @begins(old @level, room) and @has_no_prompt()
@@ -127,6 +129,11 @@ pub fn App.ask_for_new_maze(edit self, room: Room) {
 }
 
 fn App.begin(edit self, level: Level, room: Room) {
+  proved require room.holds_a_maze()
+
+  // Nobody gives up their maze for one that they can't see.
+  claim @game.puzzle.gaps.maze.columns <= room.columns and @game.puzzle.gaps.maze.rows <= room.rows
+
   @clear_prompts()
   @motion = none
   @level = level

@@ -17,6 +17,8 @@ pub data Room { columns: Int, rows: Int }
 const min_columns = 4
 const min_rows = 3
 
+pub fn Room.holds_a_maze(self) -> Bool { @columns >= min_columns and @rows >= min_rows }
+
 // Mazes of one size vary widely, so several are solved, and the one nearest the target is offered.
 const candidates = 24
 

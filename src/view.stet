@@ -27,7 +27,11 @@ table arrow_key(way: Direction) -> Key {
 }
 
 // Returns the largest maze that a terminal of this size can show.
-pub fn room_in(width: Int, height: Int) -> Room { board.room_in(width, height - lines_of_text) }
+pub fn room_in(width: Int, height: Int) -> Room {
+  claim result.holds_a_maze() == (width >= 17 and height >= 10)
+
+  board.room_in(width, height - lines_of_text)
+}
 
 pub fn show(edit state: App) {
   ui.with_size((width, height) => {

@@ -371,16 +371,30 @@ test "each move does what the walls on the screen say, all the way to a finish" 
 }
 
 type Width = Int where 17 <= it <= 80
-type Window = too_small | smallest | narrow | short | usual | large | strip(Width)
+type TooFewColumns = Int where 0 <= it < 17
+type TooFewLines = Int where 0 <= it < 10
+
+type Window =
+  | too_small
+  | smallest
+  | narrow
+  | short
+  | usual
+  | large
+  | strip(Width)
+  | too_narrow(TooFewColumns)
+  | too_short(TooFewLines)
 
 table size_of(window: Window) -> (Int, Int) {
-  :too_small    => (24, 9)
-  :smallest     => (17, 10)
-  :narrow       => (22, 30)
-  :short        => (80, 10)
-  :usual        => (80, 24)
-  :large        => (110, 34)
-  :strip(width) => (width, 12)
+  :too_small         => (24, 9)
+  :smallest          => (17, 10)
+  :narrow            => (22, 30)
+  :short             => (80, 10)
+  :usual             => (80, 24)
+  :large             => (110, 34)
+  :strip(width)      => (width, 12)
+  :too_narrow(width) => (width, 24)
+  :too_short(height) => (80, height)
 }
 
 type Action =
@@ -415,6 +429,8 @@ fn Model.is_gathered(self) -> Bool { @now().stacks.size == 1 }
 fn Model.can_see(self) -> Bool {
   4 * @now().columns + 1 <= @window.0 and 2 * @now().rows + 4 <= @window.1
 }
+
+fn Model.can_see_any_maze(self) -> Bool { @window.0 >= 17 and @window.1 >= 10 }
 
 // Takes in a new maze, which has to fit the window once that's at least 17 by 10.
 fn Model.new(edit player: Player, window: (Int, Int), level: Int) -> Model {
@@ -463,15 +479,17 @@ fn Model.act(edit self, edit player: Player, action: Action) {
     }
     :new_maze => {
       player.press("n")
-      if @trail.size == 1 or @is_gathered() or @is_asked {
-        self = Model(edit player, @window, @level)
-      } else {
-        (@hint, @is_asked) = (none, true)
+      if @can_see_any_maze() {
+        if @trail.size == 1 or @is_gathered() or @is_asked {
+          self = Model(edit player, @window, @level)
+        } else {
+          (@hint, @is_asked) = (none, true)
+        }
       }
     }
     :enter => {
       player.press("\r")
-      if @is_gathered() { self = Model(edit player, @window, @level + 1) }
+      if @can_see_any_maze() and @is_gathered() { self = Model(edit player, @window, @level + 1) }
     }
     :other_key => player.press("x \t")
     :resize(window) => {
@@ -496,6 +514,7 @@ fn Model.check_line(self, shown: Str, full: Str, needed: [Str]) {
 }
 
 fn Model.check(self, frame: Frame, hints_to_finish: Int) {
+  if not @can_see_any_maze() { return check_no_room(frame) }
   if not @can_see() { return @check_too_small(frame) }
   expect Picture(frame) == if @hint is some(way) { @now().hinting(way) } else { @now() }
 
@@ -526,6 +545,25 @@ fn Model.check_too_small(self, frame: Frame) {
   }
 
   @check_line(lines[2], "q quits", [])
+}
+
+// The screen asks for a larger window and says how to quit, as far as that fits, and says no more.
+fn check_no_room(frame: Frame) {
+  said = frame.text().words().list().join(" ")
+  expect said == words_without_room(frame.columns, frame.rows)
+}
+
+table words_without_room(width: Int, height: Int) -> Str {
+  0       | _ => ""
+  _       | 0 => ""
+  1..=6   | _ => "q"
+  7..=9   | 1 => "Enlarge"
+  10..=15 | 1 => "Enlarge q"
+  16..=22 | 1 => "Enlarge q quits"
+  23..=26 | 1 => "Enlarge window q quits"
+  7..=13  | _ => "Enlarge q quits"
+  14..=17 | _ => "Enlarge window q quits"
+  _       | _ => "Enlarge the window q quits"
 }
 
 fn Model.check_message(self, shown: Str, hints_to_finish: Int) {
@@ -580,8 +618,26 @@ test "the screen agrees with the model when each key is pressed in each state" {
     [:arrow(:right), :arrow(:left), :arrow(:right), :arrow(:left), :follow_hints],
   )
   key: Action = each(:arrow(:left), :undo, :restart, :hint, :new_maze, :enter, :other_key)
-  window: Window = each(:usual, :short, :large, :too_small)
+  window: Window = each(:usual, :short, :large, :too_small, :too_narrow(16))
   play_against_model(1, :usual, lead_in + [:resize(window), key, :resize(:usual)])
+}
+
+test "no window too small for any maze offers one, or lets a key change the game" {
+  lead_in: Text = each("", right, "{right}h", "{right}n", "hh".repeat(10))
+  var player = Player.new(), never_shrunk = Player.new()
+  before = player.press(lead_in)
+  never_shrunk.press(lead_in)
+  for width in 0..=28 {
+    for height in 0..=(if width < 17 { 11 } else { 9 }) {
+      player.session.resize((width, height))
+      player.press("n\r{right}hurn")
+      check_no_room(player.look(0s))
+    }
+  }
+
+  player.session.resize((80, 24))
+  expect player.press("") == before
+  expect player.press("nn") == never_shrunk.press("nn")
 }
 
 test "the score, the message and the keys are true and complete at every width" {
