@@ -9,8 +9,6 @@
 - SPEC.md says that mazes "get trickier", but a small window limits their size. At 40 by 12 no
   level is harder than 8, and 9 and 10 are about as easy as 6. Should the program ask for a larger
   window at those levels, and not shrink the maze?
-- In a window under 17 by 10, `n` still replaces the maze, though no maze can be shown there. Should
-  it do nothing, so that the player's maze is kept?
 
 ## Rules that must always hold
 1. When I press an arrow, every robot steps one square that way, unless a wall is in its way.
@@ -26,6 +24,10 @@
 6. The screen shows the whole maze as it really is: a wall that I see stops a robot, and nothing
    else does.
 7. Whenever I can see the maze, I can read my moves and the count to beat, and no number is cut off.
+8. In a window too small for any maze, which is under 17 columns or under 10 lines, no key but
+   quitting changes my game. When it grows, I find all as I left it, with any hint or question that
+   was on show, and a seed goes on to the same mazes.
+9. The screen only offers a smaller maze where one can be shown.
 
 ## Other rules
 - A key that moves no robot isn't counted as a move.
@@ -36,7 +38,10 @@
   rise with the level as a rule, but not without exception. Levels after 14 are as hard as 14.
 - A maze is made small enough for the window, which makes it easier, but never under 4 by 3 squares.
   That needs 17 columns and 10 lines. So a seed only repeats its mazes at the same window size.
-- If the window is too small for the maze, the program says so and takes no moves. The puzzle is
-  kept until the window grows, or `n` replaces it.
+  The first maze is made for the window that the program starts in, however small that is.
+- If the window is too small for just this maze, the program says so, takes no moves and offers `n`.
+  The puzzle is kept until the window grows, or `n` or Enter replaces it with one that fits.
+- A window too small for any maze asks for a larger one and says how to quit, as far as the words
+  fit, and never mentions `n`. If it has only one line, the two share it, and the request is first.
 - Text is never cut off. A narrow window gets shorter words, and leaves out the number of stacks and
   of hints to go. In the narrowest, `3/10` is 3 moves with 10 to beat, and keys are just letters.

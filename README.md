@@ -45,6 +45,9 @@ Each proof is about calls that return, and stops short of the keyboard and the s
   The next level only opens after a finish, and a maze that's under way is only dropped at a
   second request, with no move, undo, restart or hint in between. A slide is always of the last
   counted move.
+- **A window too small for any maze.** A window has room for a maze exactly if it's at least 17 by
+  10. Without that room, asking for a new maze or the next level changes nothing at all, not even
+  the mazes to come. A maze is only ever replaced by one that fits the room.
 - **Walls.** At every size of square, the character that's chosen for a side is a wall exactly if a
   robot can't step that way, and the inside is left clear. A new maze fits the room that it was
   made for, if that's at least 4 by 3 squares, and its layout stays inside the space it's given.
@@ -67,6 +70,8 @@ Each proof is about calls that return, and stops short of the keyboard and the s
   beat from the program.
 - That a window of any width from 17 columns shows the score, the message and every key, and no
   wrong number.
+- That no key changes the game in a window under 17 by 10, and that the screen there only asks for
+  a larger window and says how to quit.
 - That the words, walls and robots stand out from their background with 16 colors, 256 or millions.
   A terminal's own theme can change the 16.
 - That a sliding stack keeps to its path, and that one which a wall holds stays still.

@@ -106,7 +106,7 @@ pub fn App.next_level(edit self, room: Room) {
     identical(self, old self)
   }
 
-  if @game.outcome() is not none { @begin(@level + 1, room) }
+  if room.holds_a_maze() and @game.outcome() is not none { @begin(@level + 1, room) }
 }
 
 // Undo can't bring a maze back, so one that's under way is only dropped at the second request.
@@ -120,6 +120,7 @@ pub fn App.ask_for_new_maze(edit self, room: Room) {
     @begins(old @level, room) and @has_no_prompt()
   }
 
+  if not room.holds_a_maze() { return }
   is_under_way = not @game.moves.is_empty() and @game.outcome() is none
   if is_under_way and not @is_confirming_new_maze {
     (@hint, @is_confirming_new_maze) = (none, true)

@@ -102,20 +102,30 @@ fn draw(edit frame: Frame, state: App, now: Duration) {
 }
 
 fn draw_too_small(edit frame: Frame, state: App) {
+  lines = too_small_advice(state, frame.columns, frame.rows)
+  top = frame.rows / 2 - lines.size / 2
+  for index, texts in lines {
+    put_line(edit frame, top + index, all_bold(texts, palette.text))
+  }
+}
+
+// Returns the ways to put each line, longest first.
+fn too_small_advice(state: App, width: Int, height: Int) -> List<List<Text>> {
+  enlarge: List<Text> = ["Enlarge the window", "Enlarge window", "Enlarge"]
+  quit: List<Text> = ["q quits", "q"]
+  if height == 1 {
+    return [enlarge.map(request => "{request}  q quits") + ["Enlarge  q", "Enlarge", "q"]]
+  }
+
+  if not room_in(width, height).holds_a_maze() { return [enlarge, quit] }
+
   offer: List<Text> = if state.is_confirming_new_maze {
-    ["n again drops this maze", "n again drops it", "n drops it"]
+    ["n again drops this maze", "n again drops it"]
   } else {
     ["n tries a smaller maze", "n: smaller maze"]
   }
 
-  middle = frame.rows / 2
-  put_line(
-    edit frame,
-    middle - 1,
-    all_bold(["Enlarge the window", "Enlarge window", "Enlarge"], palette.text),
-  )
-  put_line(edit frame, middle, all_bold(offer, palette.text))
-  put_line(edit frame, middle + 1, all_bold(["q quits", "q"], palette.text))
+  [enlarge, offer, quit]
 }
 
 // Each level's walls have their own colors, which spin twice around the wheel at a finish.
