@@ -1,14 +1,7 @@
 # Notes
 
 ## Open questions
-- SPEC.md asks for "a move count to beat" but makes no claim about the shortest solution. So a
-  count may now and then be one that can be matched and not beaten. Matching is reported as its own
-  result, and any finish opens the next level. In 100 mazes at each of the first three levels, 8 at
-  level 1 couldn't be beaten, and none at the other two. Should those be withheld? That would take a
-  search for a shorter solution, which is only practical in small mazes.
-- SPEC.md says that mazes "get trickier", but a small window limits their size. At 40 by 12 no
-  level is harder than 8, and 9 and 10 are about as easy as 6. Should the program ask for a larger
-  window at those levels, and not shrink the maze?
+None.
 
 ## Rules that must always hold
 1. When I press an arrow, every robot steps one square that way, unless a wall is in its way.
@@ -28,17 +21,23 @@
    quitting changes my game. When it grows, I find all as I left it, with any hint or question that
    was on show, and a seed goes on to the same mazes.
 9. The screen only offers a smaller maze where one can be shown.
+10. With millions of colors, each of the twelve robots has a color of its own, and keeps it as it
+    moves. A stack wears the color of one of its robots, and the stack of twelve is gold. So no two
+    stacks on the screen have the same color.
 
 ## Other rules
 - A key that moves no robot isn't counted as a move.
 - Gathered robots don't move any more, but undo and restart still work.
 - Hints and undo cost nothing, and a restart can't be undone.
 - `n` has to be pressed twice to drop a maze that's under way.
+- A maze whose count can only be matched is still offered. The count makes no promise either way.
+  Matching is a result of its own, and any finish opens the next level.
 - Each level picks, from several solved mazes, the one whose count is nearest its target. So counts
   rise with the level as a rule, but not without exception. Levels after 14 are as hard as 14.
 - A maze is made small enough for the window, which makes it easier, but never under 4 by 3 squares.
   That needs 17 columns and 10 lines. So a seed only repeats its mazes at the same window size.
   The first maze is made for the window that the program starts in, however small that is.
+- A small window gets a smaller maze at every level, and isn't turned away to keep the level hard.
 - If the window is too small for just this maze, the program says so, takes no moves and offers `n`.
   The puzzle is kept until the window grows, or `n` or Enter replaces it with one that fits.
 - A window too small for any maze asks for a larger one and says how to quit, as far as the words

@@ -21,7 +21,8 @@ Mazes grow from open courtyards of about 10 moves to labyrinths of about 130 at 
 to beat is the length of the program's own solution, which is the one that its hints follow. It's
 seldom the shortest.
 
-It needs a UTF-8 terminal, and is best at 80 by 24 or larger. It saves nothing.
+It needs a UTF-8 terminal, and is best at 80 by 24 or larger. A smaller window gets smaller mazes,
+so the levels may stop getting harder in a window under 80 by 24. It saves nothing.
 
 ## What's proved
 Each proof is about calls that return, and stops short of the keyboard and the screen.
