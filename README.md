@@ -29,7 +29,8 @@ Each proof is about calls that return, and stops short of the keyboard and the s
 - **Moves.** Each robot steps one square, or stays if a wall is in its way, wherever the others
   are. A wall blocks both ways, nobody leaves the maze, and no move splits a stack.
 - **Stacks.** The robots start on twelve different squares. Each square in use has one stack, whose
-  count is the number of robots there, and the counts add up to twelve.
+  count is the number of robots there, and the counts add up to twelve. Wherever they stand, the
+  colors that are chosen for any two stacks differ.
 - **Solved mazes.** A puzzle has the maze and the start that it was made from, and a solution that
   gathers its robots. The count to beat is that solution's length. Its moves are the hints' own,
   each one moves a robot, and none comes after the finish.
@@ -75,10 +76,13 @@ Each proof is about calls that return, and stops short of the keyboard and the s
   a larger window and says how to quit.
 - That the words, walls and robots stand out from their background with 16 colors, 256 or millions.
   A terminal's own theme can change the 16.
+- That with millions of colors each robot is drawn in a color of its own and keeps it as it moves,
+  that a stack wears the color of one of its robots, and that the stack of twelve is gold. With 16
+  colors, some robots share one.
 - That a sliding stack keeps to its path, and that one which a wall holds stays still.
 - The built program, which test/run.stet plays through all 14 levels on a pseudo-terminal.
 
-Which hue each thing has, and the look of the larger robots, have almost no check.
+Which hues the walls and words have, and the look of the larger robots, have almost no check.
 
 ## The code
 | In src/ | What it has |

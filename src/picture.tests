@@ -1,6 +1,6 @@
 // Reads a maze from a frame as a player would, at any size. It knows nothing of the layout or of
 // the rules' code, and fails the test if the drawing could be read in two ways.
-import extra/tui { Frame, Style }
+import extra/tui { Color, Frame, Style }
 import ./maze { Direction }
 
 // A column and a row, of squares or of the screen's cells.
@@ -80,6 +80,20 @@ fn Grid.text(self, x: Int, y: Int, width: Int, height: Int) -> Text {
 pub fn Grid.inside(self, square: Place) -> Text {
   (x, y) = @corner(square)
   @text(x + 1, y + 1, @pitch_x - 1, @pitch_y - 1)
+}
+
+// Returns the color of the stack on a square, which has to be the same all over.
+pub fn Grid.stack_color(self, square: Place) -> Color {
+  (x, y) = @corner(square)
+  var worn = List<Color>()
+  for line in @cells[y + 1..y + @pitch_y] {
+    for cell in line[x + 1..x + @pitch_x] {
+      if cell.char != ' ' or cell.style.reverse { worn.push_unique(cell.style.color) }
+    }
+  }
+
+  expect worn.size == 1
+  worn[0]
 }
 
 // Returns all that's along one side of a square, between its corners.

@@ -70,6 +70,9 @@ pub fn Robots.stacks(self) -> List<Stack> {
     stack.count == @squares.count_of(stack.square) and stack.count > 0
   }
 
+  // A stack's leader is one of its own robots.
+  claim every stack in result { @squares.get(stack.leader) == some(stack.square) }
+
   // No robot is lost or shown twice.
   claim result.sum(stack => stack.count) == 12
   claim (result.size == 1) == @are_gathered()

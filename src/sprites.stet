@@ -1,7 +1,7 @@
 // How a stack of robots looks, at each size that a square can have.
 import extra/tui { Color, Frame, Style }
 import ./palette
-import ./robots { Stack, robot_count }
+import ./robots { Robots, Stack, robot_count }
 
 // In a picture, a space shows the floor and a block is the robot's outline. Anything else is
 // printed on its body, where `.` is blank and `###` is the count, or a lone robot's mouth.
@@ -77,4 +77,9 @@ fn body_color(stack: Stack) -> Color {
   } else {
     palette.rainbow(30 * stack.leader, 120, 255)
   }
+}
+
+// Wherever the robots stand, the eye can tell any two stacks apart.
+pub proof fn no_two_stacks_share_a_color(standing: Robots) {
+  claim standing.stacks().all_distinct(stack => body_color(stack))
 }
