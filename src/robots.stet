@@ -79,6 +79,7 @@ pub fn Robots.stacks(self) -> List<Stack> {
 
   var stacks = List<Stack>()
   for leader, square in @squares {
+    // The stacks so far are on just the squares of the robots so far.
     invariant every stack in stacks { @squares[..leader].has(stack.square) }
     invariant every done in @squares[..leader] {
       any stack in stacks { stack.square == done }
