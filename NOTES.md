@@ -1,7 +1,9 @@
 # Notes
 
 ## Open questions
-None.
+- A hint should cost its stars for good "on the same maze". A very small window has so few mazes
+  that a new one can, by chance, have the walls of one that was hinted. It counts as a new maze, and
+  can earn three stars. Should it?
 
 ## Rules that must always hold
 1. When I press an arrow, every robot steps one square that way, unless a wall is in its way.
@@ -19,16 +21,23 @@ None.
 7. Whenever I can see the maze, I can read my moves and the count to beat, and no number is cut off.
 8. In a window too small for any maze, which is under 17 columns or under 10 lines, no key but
    quitting changes my game. When it grows, I find all as I left it, with any hint or question that
-   was on show, and a seed goes on to the same mazes.
+   was on show, or the list, and a seed goes on to the same mazes.
 9. The screen only offers a smaller maze where one can be shown.
 10. With millions of colors, each of the twelve robots has a color of its own, and keeps it as it
     moves. A stack wears the color of one of its robots, and the stack of twelve is gold. So no two
     stacks on the screen have the same color.
+11. While saving works, quitting and coming back never changes my game: the level, the maze, its
+    count, the robots, my moves, "Hinted", my results and the mazes to come. Ctrl-C and closing the
+    terminal lose nothing either, and a kill loses at most the last second.
+12. A crash never leaves a save that can't be opened.
+13. A file that's damaged, unreadable, not a saved game or in use by another game is left alone.
+14. A level's best result never gets worse, and comes from a finish that I really played.
+15. No keys win back, on the same maze, the stars that a hint cost me.
 
 ## Other rules
 - A key that moves no robot isn't counted as a move.
 - Gathered robots don't move any more, but undo and restart still work.
-- Hints and undo cost nothing, and a restart can't be undone.
+- Undo costs nothing, and a restart can't be undone.
 - `n` has to be pressed twice to drop a maze that's under way.
 - A maze whose count can only be matched is still offered. The count makes no promise either way.
   Matching is a result of its own, and any finish opens the next level.
@@ -38,9 +47,32 @@ None.
   That needs 17 columns and 10 lines. So a seed only repeats its mazes at the same window size.
   The first maze is made for the window that the program starts in, however small that is.
 - A small window gets a smaller maze at every level, and isn't turned away to keep the level hard.
-- If the window is too small for just this maze, the program says so, takes no moves and offers `n`.
-  The puzzle is kept until the window grows, or `n` or Enter replaces it with one that fits.
+- If the window is too small for just this maze, the program says so, takes no moves and offers `n`
+  and `l`. The puzzle is kept until the window grows, or `n`, Enter or the list replaces it with one
+  that fits.
 - A window too small for any maze asks for a larger one and says how to quit, as far as the words
   fit, and never mentions `n`. If it has only one line, the two share it, and the request is first.
 - Text is never cut off. A narrow window gets shorter words, and leaves out the number of stacks and
   of hints to go. In the narrowest, `3/10` is 3 moves with 10 to beat, and keys are just letters.
+
+### Stars and the list
+- A finish earns three stars for beating the count, two for matching it and one for going over.
+  Once a hint has been shown on a maze, it earns one. `h` after a finish shows none, and is free.
+- "Hinted" is on the score's line, so it's only shown with the maze. The score is shortened for it.
+- A result is recorded at the finishing move. More stars win, then the larger count minus moves, and
+  a tie keeps the earlier one. A small window's maze counts like any other.
+- The list runs from level 1 to the highest that I've begun or unlocked, even by `--level`.
+- Enter in the list has to be pressed twice to drop a maze that's under way. Any other key cancels
+  that question, and then does what it always does there. The question that `n` asks is separate.
+- Closing the list brings back any hint or question that was on show.
+- A narrow list writes `L1` for `Level 1`. A row that's still too long leaves out its moves and count.
+
+### Saving
+- A new game is saved as soon as it begins. A hint, a question or the list on show isn't saved.
+- The folder for the usual file is made if it's missing. The folder for `--save FILE` isn't.
+- "Not saved" is on every screen of three lines or more, if it fits. A narrow score drops "Hinted"
+  and then the level for it. If even the moves and the count leave no room, it replaces the keys.
+- A save that fails is tried again twice a second, and once more at the end.
+- If another program puts a different file in my game's place while I play, that's left alone, and
+  I see "Not saved". If my file is just removed, it's written again at the next change, or at the end.
+- Ctrl-C while unsaved says why and exits with 1, as `q` does. A signal still ends it by that signal.
