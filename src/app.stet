@@ -23,6 +23,9 @@ pub type App {
   claim if @hint is some(shown) { some(shown.way) == @game.hint() }
   claim if @hint is some(shown) { shown.moves_left == @game.hints_to_finish() }
 
+  // No hint is shown for free.
+  claim @hint is none or @game.is_hinted
+
   // A hint and the question about a new maze share a line, so neither may hide the other.
   claim @hint is none or not @is_confirming_new_maze
 
@@ -33,14 +36,21 @@ pub type App {
         == @game.puzzle.start.after(@game.puzzle.gaps.maze, @game.moves[..@game.moves.size - 1])
   }
 
-// It's still the same puzzle at the same level, and these are the moves that count.
+// It's still the same puzzle at the same level, and these are the moves that count. It's hinted
+// exactly if it was before, or a hint is on show.
 spec fn App.continues(self, before: App, moves: [Direction]) -> Bool {
-  @level == before.level and identical(@game.puzzle, before.game.puzzle) and @game.moves == moves
+  @level == before.level
+    and identical(@game.puzzle, before.game.puzzle)
+    and @game.moves == moves
+    and @game.is_hinted == (before.game.is_hinted or @hint is not none)
 }
 
 // A puzzle has just begun at this level.
 spec fn App.begins(self, level: Int, room: Room) -> Bool {
-  @level == level and @game.moves.is_empty() and levels.is_fit_to_offer(@game.puzzle, room)
+  @level == level
+    and @game.moves.is_empty()
+    and not @game.is_hinted
+    and levels.is_fit_to_offer(@game.puzzle, room)
 }
 
 spec fn App.has_no_prompt(self) -> Bool { @hint is none and not @is_confirming_new_maze }
@@ -95,6 +105,7 @@ pub fn App.ask_for_hint(edit self, now: Duration) {
 
   if @hint is some(shown) { return @move(shown.way, now) }
   way = @game.hint() else return
+  @game.mark_hinted()
   @is_confirming_new_maze = false
   @hint = Hint { way, moves_left: @game.hints_to_finish() }
 }

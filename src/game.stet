@@ -8,14 +8,26 @@ pub type Game {
   pub readonly puzzle: Puzzle,
   pub readonly moves: List<Direction>,
   pub readonly robots: Robots,
+  pub readonly is_hinted: Bool = false,
 }
   // The moves that are counted are exactly those that lead to what the player sees.
   claim @robots == @puzzle.start.after(@puzzle.gaps.maze, @moves)
 
+  // Nothing that's done in a maze takes back a hint.
+  claim every method {
+    if old @is_hinted { @is_hinted }
+  }
+
 pub type Outcome = beaten | matched | over
 
+pub const max_stars = 3
+pub type Stars = Int where 1 <= it <= max_stars
+
+// What a finish earned, in how many moves, and its maze's count to beat.
+pub data Finish { stars: Stars, moves: Size, to_beat: Size }
+
 pub fn Game.new(take offered: Puzzle) -> Game {
-  claim identical(result.puzzle, offered) and result.moves.is_empty()
+  claim identical(result.puzzle, offered) and result.moves.is_empty() and not result.is_hinted
 
   Game { robots: offered.start, puzzle: offered, moves: [] }
 }
@@ -70,6 +82,8 @@ pub fn Game.hint(self) -> Direction? {
   hints.hint(@puzzle.gaps, @robots)
 }
 
+pub fn Game.mark_hinted(edit self) { @is_hinted = true }
+
 // How many hints it would take to finish from here.
 pub fn Game.hints_to_finish(self) -> Size {
   claim any rest: List<Direction> {
@@ -91,4 +105,24 @@ pub fn Game.outcome(self) -> Outcome? {
   if not @robots.are_gathered() { return none }
   to_beat = @puzzle.count_to_beat()
   if @moves.size < to_beat { :beaten } else if @moves.size == to_beat { :matched } else { :over }
+}
+
+// Returns none until the robots are gathered.
+pub fn Game.finish(self) -> Finish? {
+  claim (result is not none) == @puzzle.start.after(@puzzle.gaps.maze, @moves).are_gathered()
+  claim if result is some(finish) {
+    finish.moves == @moves.size
+      and finish.to_beat == @puzzle.solution.size
+      and (finish.stars == 3) == (not @is_hinted and finish.moves < finish.to_beat)
+      and (finish.stars == 2) == (not @is_hinted and finish.moves == finish.to_beat)
+  }
+
+  stars = stars_for(try @outcome(), @is_hinted)
+  Finish { stars, moves: @moves.size, to_beat: @puzzle.count_to_beat() }
+}
+
+table stars_for(outcome: Outcome, is_hinted: Bool) -> Stars {
+  :beaten  | false => 3
+  :matched | false => 2
+  _        | _     => 1
 }

@@ -61,3 +61,13 @@ pub fn best_finish(start: Game) -> Game {
     }
   }
 }
+
+// Returns what a terminal sends for these keys, in which L, R, U and D are the arrows.
+pub fn typed(keys: Str) -> Text {
+  keys.replace("D", "\x1b[B").replace("L", "\x1b[D").replace("R", "\x1b[C").replace("U", "\x1b[A")
+}
+
+// Each of these gathers the robots of seed 1's first maze, which has 10 to beat.
+pub const the_nine: Text = typed("LDLDLLLLD")
+pub const the_ten: Text = typed("DLLDDLLDLL")
+pub const the_eleven: Text = typed("UDLDLDLLLLD")

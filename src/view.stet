@@ -3,7 +3,7 @@ import extra/term_ui as ui
 import extra/tui { Color, Frame, Key, Run, Style }
 import ./app { App }
 import ./board { Layout, Slide }
-import ./game { Game }
+import ./game { Game, max_stars }
 import ./levels { Room }
 import ./maze { Direction }
 import ./palette
@@ -96,7 +96,7 @@ fn draw(edit frame: Frame, state: App, now: Duration) {
     board.draw_arrows(edit frame, ground, layout, state.game.robots, hint.way)
   }
 
-  put_line(edit frame, 0, score(state))
+  put_line(edit frame, 0, noted(score(state), state.game.is_hinted, "Hinted"))
   put_line(edit frame, frame.rows - 2, message(state))
   put_line(edit frame, frame.rows - 1, key_list(state.game))
 }
@@ -156,6 +156,13 @@ fn score(state: App) -> Wordings {
   ]
 }
 
+// Puts a notice after each wording. The wordings without it follow, for where none of those fits.
+fn noted(wordings: Wordings, applies: Bool, notice: Str) -> Wordings {
+  if not applies { return wordings }
+  wordings.flat_map(runs => ["   ", " "].map(gap => runs + [bold(gap + notice, palette.warning)]))
+    + wordings
+}
+
 fn message(state: App) -> Wordings {
   if verdict(state.game) is some(words) { return all_bold(words, palette.gold) }
   if state.is_confirming_new_maze {
@@ -194,8 +201,17 @@ fn verdict(played: Game) -> List<Text>? {
   }
 
   gathered = "Gathered in {made.with_noun("move", "moves")}!"
-  ["{gathered} {comparison}", "{gathered} {brief}", "Gathered! {brief}", brief]
+  stars = star_row((try played.finish()).stars)
+  [
+    "{gathered} {comparison}",
+    "{gathered} {brief}",
+    "Gathered! {brief}",
+    brief,
+    brief.replace(" it by", " by"),
+  ].map(words => "{words} {stars}")
 }
+
+fn star_row(stars: Int) -> Text { "★".repeat(stars) + "☆".repeat(max_stars - stars) }
 
 fn key_list(played: Game) -> Wordings {
   var keys: List<(Str, Str)> = if played.outcome() is none {

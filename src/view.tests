@@ -1,7 +1,7 @@
 // A Session runs the view with no terminal.
 import random
 import ./contrast
-import ./helpers { best_finish }
+import ./helpers { best_finish, the_eleven, the_nine, the_ten, typed }
 import ./picture { Grid, Picture, Place }
 
 const right = "\x1b[C"
@@ -144,6 +144,38 @@ test "after wandering, the hints on the screen count down to a finish" (wanderin
   }
 
   expect player.press("h").contains("Gathered in")
+}
+
+test "a finish earns three stars under the count, two at it and one over it" {
+  var player = Player.new()
+  expect player.press(the_eleven).contains("That's 1 over the count. ★☆☆")
+  expect player.press("r{the_ten}").contains("You matched the count. ★★☆")
+  expect player.press("r{the_nine}").contains("You beat the count by 1! ★★★")
+}
+
+test "after a hint, every finish of that maze earns one star, and the next maze starts clean" {
+  var player = Player.new()
+  expect player.press(each("hr", "hhu", "{right}hnr")).contains("Hinted")
+  for (keys, verdict) in [(the_nine, "by 1! ★☆☆"), (the_ten, "matched the count. ★☆☆")] {
+    screen = player.press("r{keys}")
+    expect screen.contains(verdict) and screen.contains("Hinted")
+  }
+
+  expect not player.press(each("n", "\r")).contains("Hinted")
+}
+
+test "h costs nothing when it shows no hint" {
+  var player = Player.new()
+  player.session.resize((17, 10))
+  player.press("h")
+  player.session.resize((80, 24))
+  screen = player.press("{the_nine}hr{the_nine}")
+  expect screen.contains("★★★") and not screen.contains("Hinted")
+}
+
+test "a margin of two digits and its stars fit the narrowest window" {
+  var player = Player.new(level: 14, size: (17, 24))
+  expect player.press(typed("RURDRUURULLDRDLLDDDLRDDLD")).contains("Beat by 13! ★★★")
 }
 
 test "Enter opens the next level, but only after a finish" {
@@ -478,6 +510,7 @@ type Model {
   trail: List<Picture>,
   hint: Direction? = none,
   is_asked: Bool = false,
+  is_hinted: Bool = false,
 }
 
 fn Model.now(self) -> Picture { @trail[@trail.size - 1] }
@@ -532,7 +565,7 @@ fn Model.act(edit self, edit player: Player, action: Action) {
         if @hint is some(way) {
           @move(way)
         } else {
-          (@hint, @is_asked) = (player.state.game.hint(), false)
+          (@hint, @is_asked, @is_hinted) = (player.state.game.hint(), false, true)
         }
       }
     }
@@ -584,7 +617,10 @@ fn Model.check(self, frame: Frame, hints_to_finish: Int) {
 
   lines = frame.text().lines()
   (moves, stacks) = (@trail.size - 1, @now().stacks.size)
-  @check_line(lines[0], "Level {@level}   Moves {moves}   To beat {@to_beat}   Stacks {stacks}", [])
+  full = "Level {@level}   Moves {moves}   To beat {@to_beat}   Stacks {stacks}"
+  @check_line(lines[0], if @is_hinted { "{full}   Hinted" } else { full }, [])
+  expect lines[0].contains("Hinted")
+    == (@is_hinted and "L{@level} {moves}/{@to_beat} Hinted".size <= @window.0)
   expect numbers_in(lines[0]).first_items(3) == [@level, moves, @to_beat]
 
   @check_message(lines[@window.1 - 2], hints_to_finish)
@@ -641,15 +677,24 @@ fn Model.check_message(self, shown: Str, hints_to_finish: Int) {
   }
 }
 
-fn Model.check_verdict(self, shown: Str) {
+fn Model.stars(self) -> Str {
   moves = @trail.size - 1
+  if @is_hinted or moves > @to_beat { "★☆☆" } else if moves == @to_beat { "★★☆" } else { "★★★" }
+}
+
+fn Model.check_verdict(self, shown: Str) {
+  (moves, stars) = (@trail.size - 1, @stars())
   (gathered, over) = ("Gathered in {moves.with_noun("move", "moves")}!", moves - @to_beat)
   if over > 0 {
-    @check_line(shown, "{gathered} That's {over} over the count.", ["{over} over"])
+    @check_line(shown, "{gathered} That's {over} over the count. {stars}", ["{over} over", stars])
   } else if over == 0 {
-    @check_line(shown, "{gathered} You matched the count.", ["matched"])
+    @check_line(shown, "{gathered} You matched the count. {stars}", ["matched", stars])
   } else {
-    @check_line(shown, "{gathered} You beat the count by {-over}!", ["beat", "by {-over}"])
+    @check_line(shown, "{gathered} You beat the count by {-over}! {stars}", [
+      "beat",
+      "by {-over}",
+      stars,
+    ])
   }
 }
 
