@@ -3,6 +3,7 @@ import random { Rng }
 import ./game { Game }
 import ./levels { Level, Room }
 import ./maze { Direction }
+import ./progress { Progress }
 import ./robots { Robots }
 
 // `moves_left` is how many hints it would take to finish, including this one.
@@ -14,11 +15,27 @@ pub data Motion { from: Robots, way: Direction, at: Duration }
 pub type App {
   pub readonly level: Level,
   pub readonly game: Game,
+  pub readonly progress: Progress,
   pub readonly hint: Hint? = none,
   pub readonly is_confirming_new_maze: Bool = false,
   pub readonly motion: Motion? = none,
   rng: Rng,
 }
+  // The current level is open, and a finish has always unlocked the next.
+  claim @level <= @progress.furthest
+  claim not @game.robots.are_gathered() or @level < @progress.furthest
+
+  // Whatever the player does, no result gets worse.
+  claim every method { @progress.keeps(old @progress) }
+
+  // A result only changes to the finish that's on the board, at the level that's being played.
+  claim every method {
+    every level: Level {
+      @progress.best.get(level) == (old @progress).best.get(level)
+        or (level == @level and @progress.best.get(level) == @game.finish())
+    }
+  }
+
   // A hint is never left over from another position.
   claim if @hint is some(shown) { some(shown.way) == @game.hint() }
   claim if @hint is some(shown) { shown.moves_left == @game.hints_to_finish() }
@@ -57,10 +74,11 @@ spec fn App.has_no_prompt(self) -> Bool { @hint is none and not @is_confirming_n
 
 pub fn App.new(seed: u64, level: Level, room: Room) -> App {
   claim result.begins(level, room) and result.has_no_prompt()
+  claim result.progress.furthest == level and result.progress.best.is_empty()
 
   var rng = random.new(seed)
   offered = levels.fresh_puzzle(edit rng, level, room)
-  App { level, game: Game.new(offered), rng }
+  App { level, game: Game.new(offered), progress: Progress.new(level), rng }
 }
 
 pub fn App.move(edit self, way: Direction, now: Duration) {
@@ -72,9 +90,18 @@ pub fn App.move(edit self, way: Direction, now: Duration) {
   claim before.game.robots.are_gathered() or @game.robots == before.game.robots.moved(ground, way)
   claim @has_no_prompt()
 
+  // A result is recorded at the finishing move.
+  claim if counts and @game.finish() is some(finish) {
+    @progress.best.get(@level) == some(progress.better_of(before.progress.best.get(@level), finish))
+  } else {
+    identical(@progress, before.progress)
+  }
+
   @clear_prompts()
   from = @game.robots
-  if @game.move(way) { @motion = Motion { from, way, at: now } }
+  if not @game.move(way) { return }
+  @motion = Motion { from, way, at: now }
+  @progress.record(@level, @game)
 }
 
 pub fn App.undo(edit self) {
@@ -141,7 +168,7 @@ pub fn App.ask_for_new_maze(edit self, room: Room) {
 }
 
 fn App.begin(edit self, level: Level, room: Room) {
-  proved require room.holds_a_maze()
+  proved require room.holds_a_maze() and level <= @progress.furthest
 
   // Nobody gives up their maze for one that they can't see.
   claim @game.puzzle.gaps.maze.columns <= room.columns and @game.puzzle.gaps.maze.rows <= room.rows

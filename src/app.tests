@@ -1,3 +1,4 @@
+import ./game { Finish }
 import ./levels
 import ./maze
 
@@ -24,4 +25,14 @@ test "a new maze is never one that was offered before" {
     offered.push(state.game.puzzle.gaps.maze)
     state.ask_for_new_maze(room)
   }
+}
+
+test "a result is recorded at the finishing move, and nothing takes it back" {
+  var state = App.new(1, 1, room)
+  state.finish()
+  state.undo()
+  state.restart()
+  state.ask_for_new_maze(room)
+  expect state.progress.best == Map.of_pairs([(1, Finish { stars: 2, moves: 10, to_beat: 10 })])
+  expect state.progress.furthest == 2
 }
