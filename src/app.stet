@@ -12,6 +12,9 @@ pub data Hint { way: Direction, moves_left: Size }
 // The latest move, for animating it. `at` is the time since the program started.
 pub data Motion { from: Robots, way: Direction, at: Duration }
 
+// `is_confirming` is whether the list has asked for Enter again.
+pub data LevelList { selected: Level, is_confirming: Bool = false }
+
 pub type App {
   pub readonly level: Level,
   pub readonly game: Game,
@@ -19,11 +22,13 @@ pub type App {
   pub readonly hint: Hint? = none,
   pub readonly is_confirming_new_maze: Bool = false,
   pub readonly motion: Motion? = none,
+  pub readonly list: LevelList? = none,
   rng: Rng,
 }
   // The current level is open, and a finish has always unlocked the next.
   claim @level <= @progress.furthest
   claim not @game.robots.are_gathered() or @level < @progress.furthest
+  claim if @list is some(open) { open.selected <= @progress.furthest }
 
   // Whatever the player does, no result gets worse.
   claim every method { @progress.keeps(old @progress) }
@@ -71,6 +76,11 @@ spec fn App.begins(self, level: Int, room: Room) -> Bool {
 }
 
 spec fn App.has_no_prompt(self) -> Bool { @hint is none and not @is_confirming_new_maze }
+
+// Nothing differs but the list: not the maze, a hint or a question on show, or the mazes to come.
+spec fn App.differs_only_in_list(self, before: App) -> Bool {
+  identical(self, App { ..before, list: @list })
+}
 
 pub fn App.new(seed: u64, level: Level, room: Room) -> App {
   claim result.begins(level, room) and result.has_no_prompt()
@@ -159,11 +169,60 @@ pub fn App.ask_for_new_maze(edit self, room: Room) {
   }
 
   if not room.holds_a_maze() { return }
-  is_under_way = not @game.moves.is_empty() and @game.outcome() is none
-  if is_under_way and not @is_confirming_new_maze {
+  if @game.is_under_way() and not @is_confirming_new_maze {
     (@hint, @is_confirming_new_maze) = (none, true)
   } else {
     @begin(@level, room)
+  }
+}
+
+pub fn App.open_list(edit self, room: Room) {
+  claim @differs_only_in_list(old self)
+  claim @list == if room.holds_a_maze() { some(LevelList { selected: @level }) } else { old @list }
+
+  if room.holds_a_maze() { @list = LevelList { selected: @level } }
+}
+
+pub fn App.close_list(edit self) {
+  claim @differs_only_in_list(old self) and @list is none
+
+  @list = none
+}
+
+pub fn App.cancel_list_question(edit self) {
+  claim @differs_only_in_list(old self)
+
+  if @list is some(open) { @list = LevelList { selected: open.selected } }
+}
+
+// Moves the selection by this many levels, stopping at the ends.
+pub fn App.select(edit self, step: Int) {
+  claim @differs_only_in_list(old self)
+
+  open = @list else return
+  @list = LevelList { selected: (open.selected + step).clamp(1, @progress.furthest) }
+}
+
+// As with a new maze, one that's under way is only dropped at the second request.
+pub fn App.ask_for_selected_level(edit self, room: Room) {
+  spec has_work_to_lose = old @game.moves.size > 0 and not (old @game.robots).are_gathered()
+  claim if room.holds_a_maze() and old @list is some(was) {
+    if has_work_to_lose and not was.is_confirming {
+      @differs_only_in_list(old self) and @list == LevelList { ..was, is_confirming: true }
+    } else {
+      @begins(was.selected, room) and @has_no_prompt() and @list is none
+    }
+  } else {
+    identical(self, old self)
+  }
+
+  if not room.holds_a_maze() { return }
+  open = @list else return
+  if @game.is_under_way() and not open.is_confirming {
+    @list = LevelList { ..open, is_confirming: true }
+  } else {
+    @list = none
+    @begin(open.selected, room)
   }
 }
 

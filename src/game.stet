@@ -82,6 +82,8 @@ pub fn Game.hint(self) -> Direction? {
   hints.hint(@puzzle.gaps, @robots)
 }
 
+pub fn Game.is_under_way(self) -> Bool { not @moves.is_empty() and not @robots.are_gathered() }
+
 pub fn Game.mark_hinted(edit self) { @is_hinted = true }
 
 // How many hints it would take to finish from here.

@@ -1,12 +1,15 @@
 // What the screen shows, and what each key does.
+part list_view
+
 import extra/term_ui as ui
 import extra/tui { Color, Frame, Key, Run, Style }
-import ./app { App }
+import ./app { App, LevelList }
 import ./board { Layout, Slide }
-import ./game { Game, max_stars }
-import ./levels { Room }
+import ./game { Finish, Game, max_stars }
+import ./levels { Level, Room }
 import ./maze { Direction }
 import ./palette
+import ./progress { Progress }
 
 // The score is above the maze, and a message and the keys are below it.
 const lines_of_text = 3
@@ -36,12 +39,18 @@ pub fn room_in(width: Int, height: Int) -> Room {
 pub fn show(edit state: App) {
   ui.with_size((width, height) => {
     layout = Layout.fit(state.game.puzzle.gaps.maze, width, max(height - lines_of_text, 0))
+    room = room_in(width, height)
     if ui.is_pressed(:char('q')) { ui.quit() }
-    if ui.is_pressed(:char('n')) { state.ask_for_new_maze(room_in(width, height)) }
-    if ui.is_pressed(:enter) { state.next_level(room_in(width, height)) }
+    if state.list is none {
+      if ui.is_pressed(:char('n')) { state.ask_for_new_maze(room) }
+      if ui.is_pressed(:enter) { state.next_level(room) }
+      if ui.is_pressed(:char('l')) { state.open_list(room) }
 
-    // Nobody should make moves that they can't see.
-    if layout is not none { handle_play_keys(edit state) }
+      // Nobody should make moves that they can't see.
+      if layout is not none { handle_play_keys(edit state) }
+    } else if room.holds_a_maze() {
+      handle_list_keys(edit state, room)
+    }
 
     // The timer's only job is to make the view run again, so it stops when nothing is moving.
     now = ui.elapsed()
@@ -79,6 +88,10 @@ fn draw(edit frame: Frame, state: App, now: Duration) {
   blank = " ".repeat(frame.columns)
   for line in 0..frame.rows {
     frame.put(0, line, blank, Style { background: palette.night })
+  }
+
+  if state.list is some(list) and room_in(frame.columns, frame.rows).holds_a_maze() {
+    return draw_list(edit frame, state.progress, list)
   }
 
   ground = state.game.puzzle.gaps.maze
@@ -125,7 +138,7 @@ fn too_small_advice(state: App, width: Int, height: Int) -> List<List<Text>> {
     ["n tries a smaller maze", "n: smaller maze"]
   }
 
-  [enlarge, offer, quit]
+  [enlarge, offer, ["l lists levels"], quit]
 }
 
 // Each level's walls have their own colors, which spin twice around the wheel at a finish.
@@ -220,7 +233,11 @@ fn key_list(played: Game) -> Wordings {
     [("Enter", "next level")]
   }
 
-  keys.extend([("u", "undo"), ("r", "restart"), ("n", "new maze"), ("q", "quit")])
+  keys.extend([("u", "undo"), ("r", "restart"), ("n", "new maze"), ("l", "levels"), ("q", "quit")])
+  key_wordings(keys)
+}
+
+fn key_wordings(keys: [(Str, Str)]) -> Wordings {
   var wordings: Wordings = [
     keys.flat_map(((key, action)) => [bold(" {key}", palette.text), plain(" {action} ")]),
   ]
@@ -250,9 +267,13 @@ fn bold(text: Str, color: Color) -> Run {
 
 fn all_bold(texts: [Text], color: Color) -> Wordings { texts.map(text => [bold(text, color)]) }
 
-// Centers the first wording that fits. None is ever cut off, since part of a number reads as
-// another number.
+// No wording is ever cut off, since part of a number reads as another number.
+fn first_that_fits(wordings: [List<Run>], width: Int) -> List<Run>? {
+  wordings.first_where(wording => tui.row_width(wording) <= width)
+}
+
+// Centers the first wording that fits.
 fn put_line(edit frame: Frame, line: Int, wordings: Wordings) {
-  runs = wordings.first_where(wording => tui.row_width(wording) <= frame.columns) else return
+  runs = first_that_fits(wordings, frame.columns) else return
   frame.put_row((frame.columns - tui.row_width(runs)) / 2, line, runs)
 }

@@ -285,6 +285,93 @@ test "a window of exactly 17 by 10 offers a smaller maze, and n gives it" {
   expect (player.picture().columns, player.picture().rows) == (4, 3)
 }
 
+fn rows_in(screen: Str) -> List<Str> {
+  lines_with_text(screen).filter(line => line.contains("★") or line.contains("☆"))
+}
+
+test "the list keeps the best result, whatever the last verdict was" {
+  var player = Player.new()
+  expect player.press("{the_eleven}r{the_ten}r{the_nine}ur{the_eleven}").contains("★☆☆")
+  screen = player.press("l")
+  expect rows_in(screen) == ["> Level 1  ★★★  9/10", "Level 2  ☆☆☆"]
+  expect screen.contains("Total stars 3")
+}
+
+test "a hinted finish in fewer moves doesn't replace an unaided one" {
+  var player = Player.new()
+  expect rows_in(player.press("{the_ten}rh{the_nine}l"))[0] == "> Level 1  ★★☆  10/10"
+}
+
+test "the game's keys do nothing in the list, and Enter asks before it drops my maze" {
+  var player = Player.new()
+  before = player.press("{the_nine}\r{typed("L")}")
+  expect before.contains("Level 2   Moves 1 ") and not before.contains("Hinted")
+  expect rows_in(player.press("l"))[1] == "> Level 2  ☆☆☆"
+  expect player.press("{right}urhn{each("l", "\x1b")}") == before
+
+  asked = player.press(typed("lUU\r"))
+  expect asked.contains("Press Enter again") and rows_in(asked)[0].starts_with("> Level 1 ")
+  fresh = player.press("\r")
+  expect fresh.contains("Level 1   Moves 0") and fresh != Player.new().look(0s).text()
+  expect rows_in(player.press("l")) == ["> Level 1  ★★★  9/10", "Level 2  ☆☆☆"]
+}
+
+test "any other key cancels the list's question" {
+  var player = Player.new()
+  expect player.press("{right}l\r").contains("Enter again")
+  key: Text = each(typed("U"), typed("D"), right, "x", "n", "\t", "\x7f", "\x1b[5~", "ll")
+  expect not player.press(key).contains("Enter again")
+  expect player.press("\r").contains("Enter again") and player.state.game.moves.size == 1
+}
+
+test "the list and n don't answer each other's questions" {
+  var player = Player.new()
+  player.press(each("{right}nl\r", "{right}l\rln"))
+  expect player.state.game.moves.size == 1
+}
+
+test "q quits from the list" {
+  var player = Player.new()
+  player.press(each("lq", "{right}l\rq"))
+  expect player.session.has_quit()
+}
+
+test "the list scrolls in the smallest window" {
+  var player = Player.new(level: 14, size: (17, 10))
+  var screen = player.press(typed("lD"))
+  for selected in reverse 1..=14 {
+    levels_shown = rows_in(screen).flat_map(row => numbers_in(row))
+    expect rows_in(screen).has("> Level {selected}  ☆☆☆")
+    expect levels_shown == List.filled_by(6, passed => levels_shown[0] + passed)
+    screen = player.press(typed("U"))
+  }
+
+  expect rows_in(screen)[0] == "> Level 1  ☆☆☆"
+}
+
+test "the list goes on past level 14, and long results are shortened but never cut" {
+  var player = Player.new(level: 14, size: (17, 24))
+  for moves_wasted in [100, 1000, 100_000] {
+    for _ in 0..moves_wasted / 2 {
+      for way in [Direction.left, :right] { player.state.move(way, 0s) }
+    }
+
+    while player.state.game.hint() is some(way) { player.state.move(way, 0s) }
+    player.press("\r")
+  }
+
+  expect rows_in(player.press("l")).last_items(4)
+    == ["L14 ★☆☆ 138/38", "L15 ★☆☆ 1033/44", "L16 ★☆☆", ">L17 ☆☆☆"]
+  player.session.resize((80, 24))
+  last = player.state.progress.best.get(16) else panic("it was finished")
+  expect rows_in(player.press("")).last_items(4) == [
+    "Level 14  ★☆☆  138/38",
+    "Level 15  ★☆☆  1033/44",
+    "Level 16  ★☆☆  {last.moves}/{last.to_beat}",
+    "> Level 17  ☆☆☆",
+  ]
+}
+
 test "robots slide to their squares, and then the screen rests" {
   var player = Player.new()
   start = player.press("")
@@ -350,15 +437,25 @@ test "the walls change color at a finish, and then the screen rests" {
 
 test "every screen can be read, whether the terminal has 16 colors or millions" {
   var player = Player.new(size: each((80, 24), (25, 12), (16, 9)))
-  for keys in ["", "h", right, "n", "\x1b[D{right}".repeat(6), "hh".repeat(30)] {
+  for keys in [
+    "",
+    "h",
+    right,
+    "n",
+    "\x1b[D{right}".repeat(6),
+    "hh".repeat(30),
+    "l",
+    "\r{right}l\r",
+  ] {
     player.press(keys)
     contrast.check(player.look(0s))
   }
 }
 
 test "a narrow window still lists every key" {
-  var player = Player.new(size: (40, 12))
-  expect player.press("").contains("←↑↓→ hint undo restart new maze quit")
+  (width, last_keys) = each((44, "levels quit"), (40, "l q"))
+  var player = Player.new(size: (width, 12))
+  expect player.press("").contains("←↑↓→ hint undo restart new maze {last_keys}")
 }
 
 fn numbers_in(line: Str) -> List<Int> {
@@ -626,12 +723,12 @@ fn Model.check(self, frame: Frame, hints_to_finish: Int) {
   @check_message(lines[@window.1 - 2], hints_to_finish)
 
   keys = frame.runs()[@window.1 - 1].filter(run => run.style.bold).map(run => run.text).join("")
-  expect keys.trim() == if @is_gathered() { "Enter u r n q" } else { "←↑↓→ h u r n q" }
+  expect keys.trim() == if @is_gathered() { "Enter u r n l q" } else { "←↑↓→ h u r n l q" }
 }
 
 fn Model.check_too_small(self, frame: Frame) {
   lines = frame.text().lines().filter(line => not line.is_blank())
-  expect lines.size == 3
+  expect lines.size == 4
   @check_line(lines[0], "Enlarge the window", ["enlarge", "window"])
   if @is_asked {
     @check_line(lines[1], "n again drops this maze", ["n again drops"])
@@ -639,7 +736,8 @@ fn Model.check_too_small(self, frame: Frame) {
     @check_line(lines[1], "n tries a smaller maze", ["smaller maze"])
   }
 
-  @check_line(lines[2], "q quits", [])
+  @check_line(lines[2], "l lists levels", [])
+  @check_line(lines[3], "q quits", [])
 }
 
 // The screen asks for a larger window and says how to quit, as far as that fits, and says no more.
@@ -727,14 +825,14 @@ test "the screen agrees with the model when each key is pressed in each state" {
 }
 
 test "no window too small for any maze offers one, or lets a key change the game" {
-  lead_in: Text = each("", right, "{right}h", "{right}n", "hh".repeat(10))
+  lead_in: Text = each("", right, "{right}h", "{right}n", "hh".repeat(10), "{right}l\r")
   var player = Player.new(), never_shrunk = Player.new()
   before = player.press(lead_in)
   never_shrunk.press(lead_in)
   for width in 0..=28 {
     for height in 0..=(if width < 17 { 11 } else { 9 }) {
       player.session.resize((width, height))
-      player.press("n\r{right}hurn")
+      player.press("n\r{right}hurnl")
       check_no_room(player.look(0s))
     }
   }
@@ -742,6 +840,7 @@ test "no window too small for any maze offers one, or lets a key change the game
   player.session.resize((80, 24))
   expect player.press("") == before
   expect player.press("nn") == never_shrunk.press("nn")
+  expect player.press("\r\r") == never_shrunk.press("\r\r")
 }
 
 test "the score, the message and the keys are true and complete at every width" {
