@@ -592,11 +592,15 @@ type Action =
   | hint
   | new_maze
   | enter
+  | list
+  | escape
   | other_key
   | resize(Window)
   | follow_hints
 
 type Actions = List<Action> where it.size <= 24
+
+data Earned { stars: Int, moves: Int, to_beat: Int }
 
 // What a player expects, from the rules alone. `trail` has the start, and one picture for each
 // move.
@@ -608,6 +612,9 @@ type Model {
   hint: Direction? = none,
   is_asked: Bool = false,
   is_hinted: Bool = false,
+  finishes: List<(Int, Earned)> = [],  // every finish so far, with its level
+  selected: Int? = none,               // none unless the list is open
+  is_asked_in_list: Bool = false,
 }
 
 fn Model.now(self) -> Picture { @trail[@trail.size - 1] }
@@ -630,9 +637,28 @@ fn Model.new(edit player: Player, window: (Int, Int), level: Int) -> Model {
   Model { window, level, to_beat: player.state.game.puzzle.solution.size, trail: [start] }
 }
 
+fn Model.begin(edit self, edit player: Player, level: Int) {
+  self = Model { ..Model(edit player, @window, level), finishes: @finishes }
+}
+
+fn Model.furthest(self) -> Int { @finishes.map(((level, _)) => level + 1).max() else 1 }
+
+// The sort is stable, so of equal finishes the earliest comes first.
+fn Model.best(self, level: Int) -> Earned? {
+  @finishes
+    .filter(finish => finish.0 == level)
+    .map(finish => finish.1)
+    .sorted_by(earned => (-earned.stars, earned.moves - earned.to_beat))
+    .first()
+}
+
 fn Model.move(edit self, way: Direction) {
   next = @now().moved(way)
-  if not @is_gathered() and next != @now() { @trail.push(next) }
+  if not @is_gathered() and next != @now() {
+    @trail.push(next)
+    if @is_gathered() { @finishes.push((@level, @earned())) }
+  }
+
   (@hint, @is_asked) = (none, false)
 }
 
@@ -643,6 +669,48 @@ fn Model.go_back(edit self, moves: Int) {
 
 // Does it in both the program and the model, and compares them.
 fn Model.act(edit self, edit player: Player, action: Action) {
+  if @selected is some(selected) and key_for(action) is some(key) {
+    player.press(key)
+    if @can_see_any_maze() { @act_in_list(edit player, action, selected) }
+  } else {
+    @act_in_maze(edit player, action)
+  }
+
+  @check(player.look(0s), player.state.game.hints_to_finish())
+  expect player.state.game.moves.size == @trail.size - 1
+}
+
+fn key_for(action: Action) -> Str? {
+  match action {
+    :arrow(way) => arrow_bytes(way)
+    :undo => "u"
+    :restart => "r"
+    :hint => "h"
+    :new_maze => "n"
+    :enter => "\r"
+    :list => "l"
+    :escape => "\x1b"
+    :other_key => "x \t"
+    :resize(_) | :follow_hints => none
+  }
+}
+
+fn Model.act_in_list(edit self, edit player: Player, action: Action, selected: Int) {
+  was_asked = replace(edit @is_asked_in_list, false)
+  match action {
+    :arrow(:up) => if selected > 1 { @selected = selected - 1 }
+    :arrow(:down) => if selected < @furthest() { @selected = selected + 1 }
+    :list | :escape => @selected = none
+    :enter => if @trail.size == 1 or @is_gathered() or was_asked {
+      @begin(edit player, selected)
+    } else {
+      @is_asked_in_list = true
+    }
+    else => {}
+  }
+}
+
+fn Model.act_in_maze(edit self, edit player: Player, action: Action) {
   match action {
     :arrow(way) => {
       player.press(arrow_bytes(way))
@@ -670,7 +738,7 @@ fn Model.act(edit self, edit player: Player, action: Action) {
       player.press("n")
       if @can_see_any_maze() {
         if @trail.size == 1 or @is_gathered() or @is_asked {
-          self = Model(edit player, @window, @level)
+          @begin(edit player, @level)
         } else {
           (@hint, @is_asked) = (none, true)
         }
@@ -678,20 +746,24 @@ fn Model.act(edit self, edit player: Player, action: Action) {
     }
     :enter => {
       player.press("\r")
-      if @can_see_any_maze() and @is_gathered() { self = Model(edit player, @window, @level + 1) }
+      if @can_see_any_maze() and @is_gathered() { @begin(edit player, @level + 1) }
     }
+    :list => {
+      player.press("l")
+      if @can_see_any_maze() { @selected = @level }
+    }
+    :escape => player.press("\x1b")
     :other_key => player.press("x \t")
     :resize(window) => {
       @window = size_of(window)
       player.session.resize(@window)
     }
-    :follow_hints => while @can_see() and player.state.game.hint() is some(way) {
+    :follow_hints => while @can_see()
+        and @selected is none
+        and player.state.game.hint() is some(way) {
       @act(edit player, :arrow(way))
     }
   }
-
-  @check(player.look(0s), player.state.game.hints_to_finish())
-  expect player.state.game.moves.size == @trail.size - 1
 }
 
 // A line is given in full if there's room. However it's shortened, it keeps the words that matter,
@@ -704,6 +776,7 @@ fn Model.check_line(self, shown: Str, full: Str, needed: [Str]) {
 
 fn Model.check(self, frame: Frame, hints_to_finish: Int) {
   if not @can_see_any_maze() { return check_no_room(frame) }
+  if @selected is some(selected) { return @check_list(frame, selected) }
   if not @can_see() { return @check_too_small(frame) }
   expect Picture(frame) == if @hint is some(way) { @now().hinting(way) } else { @now() }
 
@@ -722,8 +795,40 @@ fn Model.check(self, frame: Frame, hints_to_finish: Int) {
 
   @check_message(lines[@window.1 - 2], hints_to_finish)
 
-  keys = frame.runs()[@window.1 - 1].filter(run => run.style.bold).map(run => run.text).join("")
-  expect keys.trim() == if @is_gathered() { "Enter u r n l q" } else { "←↑↓→ h u r n l q" }
+  expect keys_on_show(frame) == if @is_gathered() { "Enter u r n l q" } else { "←↑↓→ h u r n l q" }
+}
+
+fn keys_on_show(frame: Frame) -> Text {
+  frame.runs()[frame.rows - 1].filter(run => run.style.bold).map(run => run.text).join("").trim()
+}
+
+fn Model.check_list(self, frame: Frame, selected: Int) {
+  screen = frame.text()
+  (lines, rows) = (screen.lines(), rows_in(screen))
+  total = List.filled_by(@furthest(), passed => @best(passed + 1)?.stars else 0).sum()
+  @check_line(lines[0], "Levels   Total stars {total}", ["total", " {total}"])
+
+  expect rows.size == min(@furthest(), @window.1 - 4)
+  expect rows.filter(row => row.starts_with(">")).map(row => numbers_in(row)[0]) == [selected]
+  for passed, row in rows {
+    level = numbers_in(rows[0])[0] + passed
+    best = @best(level)
+    moves = best.map(earned => "{earned.moves}/{earned.to_beat}") else ""
+    stars = drawn_stars(best?.stars else 0)
+    expect level <= @furthest() and numbers_in(row) == [level] + numbers_in(moves)
+    expect row.ends_with("{stars}  {moves}".trim()) or row.ends_with("{stars} {moves}")
+    if @window.0 >= 26 {
+      expect row.ends_with("Level {level}  {stars}  {moves}".trim())
+    }
+  }
+
+  if @is_asked_in_list {
+    @check_line(lines[@window.1 - 2], "Press Enter again to drop your maze.", ["enter again"])
+  } else {
+    expect lines[@window.1 - 2].is_blank()
+  }
+
+  expect keys_on_show(frame) == "↑↓ Enter l q"
 }
 
 fn Model.check_too_small(self, frame: Frame) {
@@ -775,13 +880,16 @@ fn Model.check_message(self, shown: Str, hints_to_finish: Int) {
   }
 }
 
-fn Model.stars(self) -> Str {
+fn Model.earned(self) -> Earned {
   moves = @trail.size - 1
-  if @is_hinted or moves > @to_beat { "★☆☆" } else if moves == @to_beat { "★★☆" } else { "★★★" }
+  stars = if @is_hinted or moves > @to_beat { 1 } else if moves == @to_beat { 2 } else { 3 }
+  Earned { stars, moves, to_beat: @to_beat }
 }
 
+fn drawn_stars(stars: Int) -> Str { ["☆☆☆", "★☆☆", "★★☆", "★★★"][stars] }
+
 fn Model.check_verdict(self, shown: Str) {
-  (moves, stars) = (@trail.size - 1, @stars())
+  (moves, stars) = (@trail.size - 1, drawn_stars(@earned().stars))
   (gathered, over) = ("Gathered in {moves.with_noun("move", "moves")}!", moves - @to_beat)
   if over > 0 {
     @check_line(shown, "{gathered} That's {over} over the count. {stars}", ["{over} over", stars])
@@ -819,9 +927,21 @@ test "the screen agrees with the model when each key is pressed in each state" {
     [:follow_hints],
     [:arrow(:right), :arrow(:left), :arrow(:right), :arrow(:left), :follow_hints],
   )
-  key: Action = each(:arrow(:left), :undo, :restart, :hint, :new_maze, :enter, :other_key)
+  key: Action = each(:arrow(:left), :undo, :restart, :hint, :new_maze, :enter, :list, :other_key)
   window: Window = each(:usual, :short, :large, :too_small, :too_narrow(16))
   play_against_model(1, :usual, lead_in + [:resize(window), key, :resize(:usual)])
+}
+
+test "the screen agrees with the model when each key is pressed in the list" {
+  lead_in: List<Action> = each(
+    [:follow_hints, :list],
+    [:follow_hints, :enter, :hint, :list],
+    [:follow_hints, :enter, :arrow(:left), :new_maze, :list, :arrow(:up), :enter],
+  )
+  key: Action =
+    each(:arrow(:up), :arrow(:down), :undo, :restart, :hint, :new_maze, :enter, :list, :escape)
+  window: Window = each(:usual, :smallest, :too_small)
+  play_against_model(1, :usual, lead_in + [:resize(window), key, :resize(:usual), :list])
 }
 
 test "no window too small for any maze offers one, or lets a key change the game" {
@@ -856,6 +976,8 @@ test "the score, the message and the keys are true and complete at every width" 
     [:follow_hints],
     shortcut.moves.map(way => Action.arrow(way)),
     pacing + [:follow_hints],
+    [:hint] + pacing + [:follow_hints],
+    pacing + [:follow_hints, :enter, :hint, :hint, :list, :enter],
   )
   widths: List<Action> = List.filled_by(64, extra => :resize(:strip(17 + extra)))
   play_against_model(1, :smallest, lead_in + widths)
