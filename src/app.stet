@@ -1,9 +1,11 @@
 // The state of the interface, and what the player can do to it. There are no ports here.
+import bytes { Bytes }
 import random { Rng }
 import ./game { Game }
 import ./levels { Level, Room }
-import ./maze { Direction }
+import ./maze { Direction, Maze }
 import ./progress { Progress }
+import ./puzzle { Puzzle }
 import ./robots { Robots }
 
 // `moves_left` is how many hints it would take to finish, including this one.
@@ -89,6 +91,43 @@ pub fn App.new(seed: u64, level: Level, room: Room) -> App {
   var rng = random.new(seed)
   offered = levels.fresh_puzzle(edit rng, level, room)
   App { level, game: Game.new(offered), progress: Progress.new(level), rng }
+}
+
+// What's kept between runs. The count to beat and the robots' places are worked out again from it.
+pub data Saved {
+  level: Level,
+  progress: Progress,
+  ground: Maze,
+  start: Robots,
+  moves: List<Direction>,
+  is_hinted: Bool,
+  rng: Rng,
+}
+
+pub Saved is Bytes { is_saved = true }
+
+pub fn App.saved(self) -> Saved {
+  Saved {
+    level: @level,
+    progress: @progress,
+    ground: @game.puzzle.gaps.maze,
+    start: @game.puzzle.start,
+    moves: @game.moves,
+    is_hinted: @game.is_hinted,
+    rng: @rng,
+  }
+}
+
+// Returns none for a game that this program can't have saved.
+pub fn App.resume(saved: Saved) -> App? {
+  if not saved.start.are_in(saved.ground) { return none }
+  game = Game.resume(try Puzzle.solved(saved.ground, saved.start), saved.moves, saved.is_hinted)
+  furthest = saved.progress.furthest
+  if saved.level > furthest or (saved.level == furthest and game.robots.are_gathered()) {
+    return none
+  }
+
+  App { level: saved.level, game, progress: saved.progress, rng: saved.rng }
 }
 
 pub fn App.move(edit self, way: Direction, now: Duration) {

@@ -32,6 +32,12 @@ pub fn Game.new(take offered: Puzzle) -> Game {
   Game { robots: offered.start, puzzle: offered, moves: [] }
 }
 
+pub fn Game.resume(take played: Puzzle, take moves: List<Direction>, is_hinted: Bool) -> Game {
+  claim identical(result.puzzle, played) and result.moves == moves and result.is_hinted == is_hinted
+
+  Game { robots: replay(played, moves), puzzle: played, moves, is_hinted }
+}
+
 // Returns whether the move counted. It doesn't if the puzzle is finished, or walls stop everyone.
 pub fn Game.move(edit self, way: Direction) -> Bool {
   spec before = old @robots

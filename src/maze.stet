@@ -1,4 +1,5 @@
 // A grid of squares with walls between them, and where one step leads.
+import bytes { Bytes }
 
 // The largest maze just fills a terminal of 80 by 24.
 pub const max_columns = 19
@@ -27,6 +28,8 @@ pub type Maze {
   pub readonly rows: Rows,
   sides: [[Sides; max_columns]; max_rows],
 }
+
+pub Maze is Bytes
 
 // Returns a maze in which every square is walled in.
 pub fn Maze.new(columns: Columns, rows: Rows) -> Maze {

@@ -1,10 +1,13 @@
 // What outlasts a maze: the levels that are open, and the best result of each.
+import bytes { Bytes }
 import ./game { Finish, Game }
 import ./levels { Level }
 
 pub type Progress { pub readonly furthest: Level, pub readonly best: Map<Level, Finish> }
   // Every result is in the list of levels, and so is the level that it unlocked.
   claim every level, _ in @best { level < @furthest }
+
+pub Progress is Bytes
 
 // No level has closed, and no level's best result has gone or got worse.
 pub spec fn Progress.keeps(self, before: Progress) -> Bool {
