@@ -6,7 +6,10 @@ import ./app { App, Saved }
 pub const heading = "Gather the Robots, saved game\n"
 const checksum_size = 4
 
-pub type Problem = not_a_saved_game | damaged
+pub table Problem  | reason: LogLine {
+  not_a_saved_game | "it isn't a saved game"
+  damaged          | "it's damaged"
+}
 
 pub fn encode(state: App) -> List<u8> {
   var contents = concat([heading, bytes.encode(state.saved())])

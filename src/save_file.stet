@@ -1,0 +1,152 @@
+// The file that holds a saved game, which one running game at a time may use.
+//
+// A game locks the file itself, so any name for it meets the same lock. A save puts a new file in
+// its place, which is locked before it gets the name. `io.save` can't do that, and would leave a
+// moment in which a second game could take over.
+import file_details
+import io
+import system { Disk }
+import ./app { App }
+import ./save_format
+
+pub type SaveFile {
+  path: Path,
+  own_folder: Path?,  // made if it's missing
+  locked: io.File? = none,
+  contents: List<u8>? = none,  // what this game last read there or wrote
+  is_durable: Bool = true,
+}
+
+// `message` names the file and the reason. `is_taken` means that the file is someone else's.
+pub data Trouble { message: LogLine, is_taken: Bool = false }
+
+pub fn SaveFile.new(take path: Path, take own_folder: Path? = none) -> SaveFile {
+  SaveFile { path, own_folder }
+}
+
+// Takes the file for this game, and changes nothing in it. Returns none if there's no file.
+pub fn SaveFile.open(edit self) -> App? fails Trouble {
+  @load() catch e {
+    fail match e {
+      io.Error(error) => @trouble(error)
+      save_format.Problem(problem) => Trouble { message: "{@path.display()}: {problem.reason}" }
+    }
+  }
+}
+
+fn SaveFile.load(edit self) -> App? {
+  file = try lock(@path)
+
+  // Some other file may be far too large to read.
+  start =
+    file.read_exact(0, save_format.heading.size) else fail save_format.Problem.not_a_saved_game
+  if start != save_format.heading.bytes { fail save_format.Problem.not_a_saved_game }
+
+  contents = file.read_all()
+  state = save_format.decode(contents)
+  (@locked, @contents) = (file, contents)
+  state
+}
+
+// After a crash, the file has these contents or the ones before, and never a part of either.
+pub fn SaveFile.save(edit self, contents: [u8]) fails Trouble {
+  // A signal mustn't stop a save halfway, or prevent the last one.
+  as_cleanup(() => {
+    is_there = @check_is_mine()
+    if is_there and @is_durable and @contents is some(last) and last == contents { return }
+    if not is_there and @own_folder is some(folder) { io.make_folders(folder) }
+    @replace(contents, if is_there { :writable } else { :nothing })
+  }) catch e {
+    fail @trouble(e)
+  }
+}
+
+// Returns false if there's no file. Fails unless it's as this game left it, and locked by this
+// game.
+fn SaveFile.check_is_mine(edit self) -> Bool {
+  if not (@locked is some(held) and is_at(held, @path)) { @locked = lock(@path) }
+  file = @locked else return false
+  if @contents is some(last) and file.size() == last.size and file.read_all() == last {
+    return true
+  }
+
+  @locked = none
+  fail io.error(@path, :changed)
+}
+
+fn SaveFile.replace(edit self, contents: [u8], overwrite: system.Overwrite) {
+  target = file_details.resolve_link(@path)
+  name = target.name() else fail io.error(@path, :is_folder)
+  folder = match Disk.open_to_change(:path(target)) {
+    :ok(opened) => opened
+    :failed(reason) => fail io.error(@path, reason)
+  }
+
+  draft = match Disk.draft(folder, name.bytes, overwrite, none) {
+    :ok(opened) => io.File.of(opened, @path.display())
+    :failed(reason) => fail io.error(@path, reason)
+  }
+
+  publish(draft, contents) catch e {
+    // A failing disk may have given it the name all the same, and then it's still this game's.
+    if is_at(draft, @path) catch _ { false } {
+      (@locked, @contents, @is_durable) = (draft, contents, false)
+    } else {
+      _ = Disk.unlink(draft.handle)
+    }
+
+    fail e
+  }
+
+  (@locked, @contents, @is_durable) = (draft, contents, false)
+  io.sync_parent(target)
+  @is_durable = true
+}
+
+fn publish(draft: io.File, contents: [u8]) {
+  draft.lock(0s)
+  draft.add(contents)
+  draft.sync()
+  match Disk.publish(draft.handle, even_if_canceled: true, stays_open: true) {
+    :done => {}
+    :failed(reason) => fail draft.error(reason)
+    else => fail draft.error(:other)
+  }
+}
+
+// Opens and locks the file that has this name, or returns none if there isn't one.
+fn lock(path: Path) -> io.File? {
+  var file = file_details.open_regular_file(path) catch io.Error {
+    reason: :missing | :not_folder,
+    ..,
+  } {
+    return none
+  }
+
+  // A read-only game can still be played. Only a file that's open to write can be locked for one.
+  var is_read_only = false
+  {
+    file = io.open_to_write(path, create: false)
+  } catch io.Error { reason: :denied | :read_only, .. } {
+    is_read_only = true
+  }
+
+  file.lock(0s, shared: is_read_only)
+
+  // Another game may have saved since this was opened, and let go of it for that reason.
+  if not is_at(file, path) { fail io.error(path, :busy) }
+  file
+}
+
+fn is_at(file: io.File, path: Path) -> Bool {
+  io.stat(path) is some(named) and named.is_same_file(file.stat())
+}
+
+fn SaveFile.trouble(self, error: io.Error) -> Trouble {
+  name = @path.display()
+  match error.reason {
+    :busy | :exists => Trouble { message: "{name}: it's in use by another game", is_taken: true }
+    :changed => Trouble { message: "{name}: another program has changed it", is_taken: true }
+    else => Trouble { message: "{io.error(@path, error.reason)}" }
+  }
+}
