@@ -1,11 +1,19 @@
 // These tests run the real main on a fake terminal. Time is simulated, so waiting takes no time.
 import sockets { FakeSignals }
-import system { FakeEnv, FakeLog, FakeStdin, FakeStdout }
+import system { FakeDisk, FakeEnv, FakeLog, FakeStdin, FakeStdout }
 import unix { FakeTerminal }
 import extra/tui
+import ./helpers { the_nine, the_ten }
 import ./picture { Picture }
 
-with Env = FakeEnv.new(),
+fn env_with_home() -> FakeEnv {
+  var env = FakeEnv.new()
+  env.vars["HOME"] = "/home/ann"
+  env
+}
+
+with Env = env_with_home(),
+  Fs, Disk, FileInfo, FileControl = FakeDisk.new(),
   Log = FakeLog.new(),
   Signals = FakeSignals.new(),
   Stdin = FakeStdin { input: [], stays_open: true },
@@ -36,6 +44,7 @@ test "the terminal is put back after SIGTERM" {
 test "it says so if there's no terminal" {
   Terminal.attached = false
   expect main() == 1 and Log.lines.any(line => line.contains("can't use the terminal"))
+  expect Fs.files.is_empty()
 }
 
 // Returns all that one run draws before it's told to quit.
@@ -47,9 +56,9 @@ fn output_with(arguments: List<Text>) -> List<u8> {
   Stdout.out
 }
 
-test "each run has a fresh maze, unless it's given a seed" {
+test "each practice has a fresh maze, unless it's given a seed" {
   run_as_written()
-  expect output_with([]) != output_with([])
+  expect output_with(["--level", "1"]) != output_with(["--level", "1"])
   expect output_with(["--seed", "5"]) == output_with(["--seed", "5"])
   expect output_with(["--seed", "5"]) != output_with(["--seed", "5", "--level", "2"])
 }
@@ -77,10 +86,18 @@ test "a level that doesn't exist is refused" {
 
 test "the labels aren't dark blue on black where there are only 16 colors" {
   run_as_written()
-  Env.vars = Map.of_pairs([("TERM", each("linux", "screen", "xterm"))])
+  Env.vars["TERM"] = each("linux", "screen", "xterm")
   var screen = tui.Pane.new(80, 24, 0)
   _ = screen.push(output_with([]).cut_bytes("\x1b[?1049l").0)
   label =
     screen.row(0).first_where(run => run.text.contains("To beat")) else panic("there's no score")
   expect (label.style.color, label.style.background) != (:blue, :black)
+}
+
+test "practice reads and writes no file" {
+  run_as_written()
+  Fs.files["/home/ann/.local/state/gather/game"] = copy "hello".bytes
+  Env.arguments = each(["--seed", "1"], ["--level", "2"])
+  Stdin.after(1s, "{the_ten}rh{the_nine}lq")
+  expect main() == 0 and Fs.changes_tried == 0 and Disk.open.calls.is_empty()
 }

@@ -1,5 +1,6 @@
 // Plays the built program, PROGRAM, on a terminal of its own. In each level up to the
 // hardest, it makes a few moves, restarts, and follows the hints that it reads from the screen.
+// It saves in the empty folder that it starts in, and so keeps away from any real saved game.
 import exec
 import net
 import settings
@@ -49,6 +50,7 @@ fn main() {
     rows: 24,
     columns: 80,
     input_permit: exec.any_input(),
+    settings: [exec.EnvVar { name: "XDG_STATE_HOME", value: "." }],
   }
 
   :started(child) = exec.start(program, options) else panic("it didn't start")

@@ -1,0 +1,153 @@
+// These tests run the real main as processes that share a simulated machine and its disk.
+import extra/tui
+import server/scenarios { HostProcess, main_host, read_file_bytes, start_command, wait, write_file }
+import ./helpers { the_eleven, the_nine, the_ten, typed }
+import ./main
+
+with scenarios
+
+fn on_a_machine(scene: fn()) {
+  scenarios.run(main.main, autostart: false, settings: ["COLORTERM=truecolor"], scene)
+}
+
+fn start(arguments: Str) -> HostProcess {
+  game = start_command(arguments, has_terminal: true)
+  wait(200ms)
+  game
+}
+
+fn frame_of(game: HostProcess) -> tui.Frame {
+  var screen = tui.Pane.new(80, 24, 0)
+  _ = screen.push(game.terminal_output().bytes)
+  screen.frame(0)
+}
+
+// Returns the text on the screen after these keys are typed, once the robots have come to rest.
+fn press(game: HostProcess, keys: Str) -> ignorable Text {
+  game.type_text(keys)
+  wait(200ms)
+  frame_of(game).text()
+}
+
+fn quit(game: HostProcess) {
+  game.type_text("q")
+  expect game.wait_for_exit(1s) == 0
+}
+
+// Expects a run to end at once with this code, and returns the one line that it printed.
+fn refusal(arguments: Str, exit_code: Int) -> Text {
+  game = start(arguments)
+  expect game.exit_code() == exit_code
+  game.terminal_output().trim()
+}
+
+test "I come back to the same game, can undo to its start, and get the same later mazes" {
+  on_a_machine(() => {
+    first = start("--save F --level 14 --seed 1")
+    at_start = frame_of(first).runs()
+    press(first, typed("LURDL"))
+    left = frame_of(first).runs()
+    quit(first)
+
+    saved = read_file_bytes("F")
+    for option in ["--seed 1", "--level 1"] {
+      expect refusal("--save F {option}", 2).contains("F already exists")
+    }
+
+    expect read_file_bytes("F") == saved
+
+    second = start("--save F")
+    expect frame_of(second).runs() == left and press(second, "").contains("Moves 5   To beat 139")
+    press(second, "uuuuu")
+    expect frame_of(second).runs() == at_start
+    expect press(second, "n").contains("To beat 137")
+  })
+}
+
+test "my results are the same after quitting and coming back" {
+  on_a_machine(() => {
+    first = start("--save F --seed 1")
+    verdict = press(first, "{the_eleven}r{the_ten}r{the_nine}ur{the_eleven}")
+    list = press(first, "l")
+    expect verdict.contains("★☆☆") and list.contains("Level 1  ★★★  9/10")
+    quit(first)
+
+    second = start("--save F")
+    expect press(second, "") == verdict and press(second, "l") == list
+  })
+}
+
+test "quitting doesn't clear a hint's cost" {
+  on_a_machine(() => {
+    first = start("--save F --seed 1")
+    press(first, each("hr", "h"))
+    quit(first)
+
+    second = start("--save F")
+    expect press(second, "").contains("Hinted") and not press(second, "").contains("Hint:")
+    expect press(second, the_nine).contains("You beat the count by 1! ★☆☆")
+    expect press(second, "l").contains("Level 1  ★☆☆  9/10")
+    next = press(second, "l\r")
+    expect next.contains("Level 2   Moves 0   To beat 14") and not next.contains("Hinted")
+  })
+}
+
+test "Ctrl-C, a signal and the end of the input lose nothing" {
+  on_a_machine(() => {
+    first = start("--save F --seed 1")
+    first.type_text(typed("LD"))
+    wait(1ms)
+    match each(0..4) {
+      0 => first.type_text("\x03")
+      1 => first.signal(:hup)
+      2 => first.signal(:term)
+      else => first.close_input()
+    }
+
+    expect first.wait_for_exit(1s) is not none
+    expect press(start("--save F"), "").contains("Moves 2 ")
+  })
+}
+
+test "a file that's in use, damaged or not a saved game is named and left alone" {
+  on_a_machine(() => {
+    first = start("--save F")
+    expect refusal("--save F", 1) == `gather: "F": it's in use by another game`
+    expect press(first, "hh").contains("Moves 1 ")
+    quit(first)
+
+    whole = read_file_bytes("F") else panic("it wasn't saved")
+    var changed = copy whole
+    changed[whole.size / 2] ^= 1
+    spoiled: List<(List<u8>, Str)> = [
+      (copy whole[..whole.size / 2], "it's damaged"),
+      (changed, "it's damaged"),
+      ([], "it isn't a saved game"),
+      (copy "hello".bytes, "it isn't a saved game"),
+    ]
+    for (contents, reason) in spoiled {
+      write_file("F", contents)
+      expect refusal("--save F", 1) == "gather: \"F\": {reason}"
+        and read_file_bytes("F") == contents
+    }
+
+    write_file("F", whole)
+    main_host().edit_disk(disk => disk.denied.push("F"))
+    expect refusal("--save F", 1).contains("denied")
+  })
+}
+
+test "with no options, my game is under XDG_STATE_HOME, or else under my home" {
+  (variables, place) = each(
+    ("HOME=/home/ann XDG_STATE_HOME=/state", "/state/gather/game"),
+    ("HOME=/home/ann XDG_STATE_HOME=", "/home/ann/.local/state/gather/game"),
+    ("HOME=/home/ann", "/home/ann/.local/state/gather/game"),
+  )
+  on_a_machine(() => {
+    first = start(variables)
+    expect press(first, "hh").contains("Level 1   Moves 1 ")
+    quit(first)
+    expect read_file_bytes(place) is not none
+    expect press(start(variables), "").contains("Level 1   Moves 1 ")
+  })
+}
