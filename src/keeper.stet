@@ -1,7 +1,7 @@
-// Where this run's game is kept, if anywhere.
+// Where this run's game is kept, if anywhere, and the task that saves it as it changes.
+import tasks
 import ./app { App }
 import ./save_file { SaveFile, Trouble }
-import ./save_format
 
 pub type Keeper = practice | nowhere | file(SaveFile)
 
@@ -11,13 +11,60 @@ pub fn Keeper.open(edit self) -> App? {
 }
 
 // Returns why the game isn't saved, or none if all is well.
-pub fn Keeper.save(edit self, state: App) -> Trouble? {
+pub fn Keeper.save(edit self, contents: [u8]) -> Trouble? {
   match edit self {
     :practice => none
     :nowhere => Trouble { message: "neither XDG_STATE_HOME nor HOME is set" }
     :file(file) => {
-      file.save(save_format.encode(state)) catch trouble { return trouble }
+      file.save(contents) catch trouble { return trouble }
       none
     }
   }
 }
+
+// Saves each change at once, until it's canceled. Changes that come during a save share the next.
+// It has a task of its own, so that keys don't wait for the disk.
+pub fn Keeper.keep_saving(edit self) {
+  loop {
+    patience = if Autosave.is_unsaved() { retry_interval } else { forever }
+    _ = backlog_changed.wait_until(patience, () => Autosave.is_behind())
+    if tasks.is_canceled() { return }
+    contents = Autosave.latest()
+    Autosave.report(contents, @save(contents) is not none)
+  }
+}
+
+// Gives that task a moment to try the latest change.
+pub fn catch_up() {
+  _ = backlog_changed.wait_until(1s, () => not Autosave.is_behind())
+}
+
+const retry_interval = 500ms
+const backlog_changed = tasks.Notify.new()
+pub const unsaved_changed = tasks.Notify.new()
+
+// What the view and that task tell each other.
+pub shared port Autosave = Backlog { offer, latest, is_behind, report, is_unsaved }
+
+pub type Backlog { offered: List<u8>, tried: List<u8>, has_failed: Bool }
+
+pub fn Backlog.new(tried: [u8], has_failed: Bool) -> Backlog {
+  Backlog { offered: tried, tried, has_failed }
+}
+
+fn Backlog.offer(edit self, contents: [u8]) {
+  @offered = contents
+  if @is_behind() { backlog_changed.wake_all() }
+}
+
+fn Backlog.latest(self) -> List<u8> { @offered }
+
+fn Backlog.is_behind(self) -> Bool { @offered != @tried }
+
+fn Backlog.report(edit self, tried: [u8], has_failed: Bool) {
+  if has_failed != @has_failed { unsaved_changed.wake_all() }
+  (@tried, @has_failed) = (tried, has_failed)
+  backlog_changed.wake_all()
+}
+
+fn Backlog.is_unsaved(self) -> Bool { @has_failed }

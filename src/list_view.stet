@@ -1,7 +1,8 @@
 // The list of levels: its keys and its screen.
 part of view
 
-// The total and a blank line are above the rows, and a message and the keys are below them.
+// The total and a line for "Not saved" are above the rows, and a message and the keys are below
+// them.
 const lines_around_rows = 4
 
 fn handle_list_keys(edit state: App, room: Room) {
@@ -16,13 +17,17 @@ fn handle_list_keys(edit state: App, room: Room) {
   if ui.is_pressed(:char('l')) or ui.is_pressed(:escape) { state.close_list() }
 }
 
-fn draw_list(edit frame: Frame, reached: Progress, list: LevelList) {
+fn draw_list(edit frame: Frame, reached: Progress, list: LevelList, is_unsaved: Bool) {
   total = bold("{reached.total_stars()}", palette.gold)
   put_line(edit frame, 0, [
     [bold("Levels", palette.text), plain("   Total stars "), total],
     [plain("Total stars "), total],
     [plain("Total "), total],
   ])
+
+  if is_unsaved {
+    put_line(edit frame, 1, all_bold([not_saved], palette.warning))
+  }
 
   draw_rows(edit frame, reached, list.selected)
   put_line(edit frame, frame.rows - 2, list_message(list))

@@ -5,12 +5,14 @@ import cli
 import io
 import screen_io { ScreenIo }
 import settings
+import tasks
 import terminal
 import extra/term_ui as ui
 import ./app { App }
-import ./keeper { Keeper }
+import ./keeper { Autosave, Backlog, Keeper }
 import ./levels
 import ./save_file { SaveFile, Trouble }
+import ./save_format
 import ./view
 
 // Every robot obeys the same arrow key. Use the walls to bring all twelve together on one square.
@@ -47,27 +49,46 @@ fn keeper_for(options: Options) -> Keeper {
   :file(SaveFile.new("{folder}/game", folder))
 }
 
+// Returns how the view ended, and the game as it was then.
+fn run_view(take state: App) -> (ui.Ending, App) {
+  options = ui.Options { uses_mouse: false, redraw_on: keeper.unsaved_changed }
+  ending = ui.run(edit state, options, (edit draft, edit provider) => with ui.View = edit provider {
+    // Ctrl-Z stops the saving too, and a game that's suspended may never run again.
+    ui.intercept_keys(event => {
+      if event is :key(:char('z'), :ctrl) { keeper.catch_up() }
+      false
+    })
+
+    view.show(edit draft, Autosave.is_unsaved())
+    Autosave.offer(save_format.encode(draft))
+  })
+
+  (ending, state)
+}
+
 // Takes over the terminal, runs the view until it ends, and then puts the terminal back. Fails with
 // a Trouble if the game is left unsaved.
 fn play(edit kept: Keeper, resumed: App?, options: Options) -> ui.Ending {
   var unsaved: Trouble? = none
-  (ending, received) = terminal.full_screen(time_to_stop, screen => with ScreenIo = screen.io() {
+  (ending, received) = terminal.full_screen(time_to_stop, screen => {
     (width, height) = screen.size()
-    var state = resumed else App.new(
+    first = resumed else App.new(
       options.seed else Random.bytes(8).load_le64(0),
       options.level else 1,
       view.room_in(width, height),
     )
 
-    // Another game may have taken the file since it was found to be missing.
-    if kept.save(state) is some(trouble) and trouble.is_taken { fail trouble }
+    contents = save_format.encode(first)
+    unsaved = kept.save(contents)
 
-    ending = ui.run(
-      edit state,
-      ui.Options { uses_mouse: false },
-      (edit draft, edit provider) => with ui.View = edit provider { view.show(edit draft) },
-    )
-    unsaved = kept.save(state)
+    // Another game may have taken the file since it was found to be missing.
+    if unsaved is some(trouble) and trouble.is_taken { fail trouble }
+
+    (_, (ending, last)) = with Autosave = Backlog.new(contents, unsaved is not none) {
+      tasks.race(() => kept.keep_saving(), () => with ScreenIo = screen.io() { run_view(first) })
+    }
+
+    unsaved = kept.save(save_format.encode(last))
     ending
   })
 

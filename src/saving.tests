@@ -151,3 +151,93 @@ test "with no options, my game is under XDG_STATE_HOME, or else under my home" {
     expect press(start(variables), "").contains("Level 1   Moves 1 ")
   })
 }
+
+test "after a kill, my game is there, and a window too small for any maze doesn't change it" {
+  on_a_machine(() => {
+    first = start("--save F --level 14 --seed 1")
+    left = press(first, typed("LURDL"))
+    first.signal(:kill)
+    expect first.wait_for_exit(1s) == 137
+
+    second = start_command("--save F", has_terminal: true)
+    second.resize(80, 9)
+    wait(200ms)
+    expect press(second, "lnn\r").contains("Enlarge the window")
+    second.resize(80, 24)
+    expect press(second, "") == left and left.contains("Moves 5   To beat 139")
+  })
+}
+
+test "I play on while saving fails, and see Not saved until it works" {
+  on_a_machine(() => {
+    first = start("--save F --seed 1")
+    main_host().set_disk_fault(each(:full, :error))
+    screen = press(first, typed("LD"))
+    expect screen.contains("Moves 2 ") and screen.contains("Not saved")
+    expect refusal("--save F", 1).contains("in use")
+
+    main_host().set_disk_fault(:ok)
+    wait(1s)
+    expect not press(first, "").contains("Not saved")
+    first.signal(:kill)
+    expect press(start("--save F"), "").contains("Moves 2 ")
+  })
+}
+
+test "quitting while unsaved says why, and exits with 1" {
+  (arguments, reason) = each(
+    ("HOME=", "neither XDG_STATE_HOME nor HOME is set"),
+    ("--save missing/F", `"missing/F": no such file or folder`),
+    ("XDG_STATE_HOME=/a_file", "folder"),
+  )
+  on_a_machine(() => {
+    write_file("/a_file", "")
+    game = start(arguments)
+    expect press(game, "").contains("Not saved") and press(game, "hh").contains("Moves 1 ")
+    game.type_text(each("q", "\x03"))
+    expect game.wait_for_exit(1s) == 1
+    last_words = game.terminal_output().cut_text("gather: your game wasn't saved: ").1
+    expect last_words is some(why) and why.contains(reason)
+  })
+}
+
+test "of games that start and save at the same time, one has the file throughout" {
+  on_a_machine(() => {
+    main_host().set_disk_fault(:slow(30ms))
+    rivals = List.filled_by(3, _ => start_command("--save F", has_terminal: true))
+    wait(1s)
+    [winner] = rivals.filter(game => game.exit_code() != 1) else panic("one should be left")
+    for _ in 0..10 {
+      winner.type_text("hhu")
+      late = start_command("--save F", has_terminal: true)
+      wait(17ms)
+      winner.type_text("hh")
+      expect late.wait_for_exit(1s) == 1
+      winner.type_text("u")
+    }
+
+    expect not press(winner, "").contains("Not saved")
+    quit(winner)
+  })
+}
+
+test "whatever crashes or fails as I play, the file opens at a move that I made" {
+  on_a_machine(() => {
+    first = start("--save F --seed 1")
+    press(first, typed("L"))
+    quit(first)
+    simulate(() => {
+      game = start("--save F")
+      for key in [typed("D"), "q"] {
+        game.type_text(key)
+        wait(200ms)
+      }
+
+      game.signal(:kill)
+      _ = game.wait_for_exit(10s)
+    })
+
+    screen = press(start("--save F"), "")
+    expect screen.contains("Moves 1   To beat 10") or screen.contains("Moves 2   To beat 10")
+  })
+}

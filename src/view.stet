@@ -14,6 +14,8 @@ import ./progress { Progress }
 // The score is above the maze, and a message and the keys are below it.
 const lines_of_text = 3
 
+const not_saved = "Not saved"
+
 const slide_time = 100ms
 const celebration_time = 2s
 const frame_time = 20ms
@@ -36,7 +38,7 @@ pub fn room_in(width: Int, height: Int) -> Room {
   board.room_in(width, height - lines_of_text)
 }
 
-pub fn show(edit state: App) {
+pub fn show(edit state: App, is_unsaved: Bool) {
   ui.with_size((width, height) => {
     layout = Layout.fit(state.game.puzzle.gaps.maze, width, max(height - lines_of_text, 0))
     room = room_in(width, height)
@@ -58,7 +60,7 @@ pub fn show(edit state: App) {
       _ = ui.every("animation", frame_time)
     }
 
-    ui.canvas((edit frame) => draw(edit frame, state, now))
+    ui.canvas((edit frame) => draw(edit frame, state, is_unsaved, now))
   })
 }
 
@@ -84,19 +86,19 @@ fn celebration_percent(state: App, now: Duration) -> Int? {
   if state.game.outcome() is none { none } else { percent_of(celebration_time, state, now) }
 }
 
-fn draw(edit frame: Frame, state: App, now: Duration) {
+fn draw(edit frame: Frame, state: App, is_unsaved: Bool, now: Duration) {
   blank = " ".repeat(frame.columns)
   for line in 0..frame.rows {
     frame.put(0, line, blank, Style { background: palette.night })
   }
 
   if state.list is some(list) and room_in(frame.columns, frame.rows).holds_a_maze() {
-    return draw_list(edit frame, state.progress, list)
+    return draw_list(edit frame, state.progress, list, is_unsaved)
   }
 
   ground = state.game.puzzle.gaps.maze
   fitted = Layout.fit(ground, frame.columns, max(frame.rows - lines_of_text, 0))
-    else return draw_too_small(edit frame, state)
+    else return draw_too_small(edit frame, state, is_unsaved)
   layout = Layout { ..fitted, top: fitted.top + 1 }
   board.draw_maze(edit frame, ground, layout, wall_hue(state, now))
   if state.motion is some(motion) and slide_percent(state, now) is some(percent) {
@@ -109,13 +111,26 @@ fn draw(edit frame: Frame, state: App, now: Duration) {
     board.draw_arrows(edit frame, ground, layout, state.game.robots, hint.way)
   }
 
-  put_line(edit frame, 0, noted(score(state), state.game.is_hinted, "Hinted"))
+  var top = score(state), bottom = key_list(state.game)
+  if state.game.is_hinted { top = noted(top, "Hinted") + top }
+  if is_unsaved {
+    // The warning is always on show. It comes before the level and the keys, but not the moves.
+    warned = noted(top + [moves_of_count(state.game)], not_saved)
+    if first_that_fits(warned, frame.columns) is none {
+      bottom = all_bold([not_saved], palette.warning)
+    } else {
+      top = warned
+    }
+  }
+
+  put_line(edit frame, 0, top)
   put_line(edit frame, frame.rows - 2, message(state))
-  put_line(edit frame, frame.rows - 1, key_list(state.game))
+  put_line(edit frame, frame.rows - 1, bottom)
 }
 
-fn draw_too_small(edit frame: Frame, state: App) {
-  lines = too_small_advice(state, frame.columns, frame.rows)
+fn draw_too_small(edit frame: Frame, state: App, is_unsaved: Bool) {
+  var lines = too_small_advice(state, frame.columns, frame.rows)
+  if is_unsaved and lines.size < frame.rows { lines.push([not_saved]) }
   top = frame.rows / 2 - lines.size / 2
   for index, texts in lines {
     put_line(edit frame, top + index, all_bold(texts, palette.text))
@@ -147,10 +162,8 @@ fn wall_hue(state: App, now: Duration) -> Int {
 }
 
 fn score(state: App) -> Wordings {
-  (made, count) = (state.game.moves.size, state.game.puzzle.count_to_beat())
   level = bold("{state.level}", palette.text)
-  moves = bold("{made}", if made > count { palette.warning } else { palette.text })
-  to_beat = bold("{count}", palette.gold)
+  (moves, to_beat) = (moves_made(state.game), count_to_beat(state.game))
   stacks = bold("{state.game.robots.stacks().size}", palette.text)
   [
     [
@@ -164,16 +177,25 @@ fn score(state: App) -> Wordings {
       stacks,
     ],
     [plain("Level "), level, plain("  Moves "), moves, plain("  To beat "), to_beat],
-    [plain("Level "), level, plain("  "), moves, plain("/"), to_beat],
-    [plain("L"), level, plain(" "), moves, plain("/"), to_beat],
+    [plain("Level "), level, plain("  ")] + moves_of_count(state.game),
+    [plain("L"), level, plain(" ")] + moves_of_count(state.game),
   ]
 }
 
-// Puts a notice after each wording. The wordings without it follow, for where none of those fits.
-fn noted(wordings: Wordings, applies: Bool, notice: Str) -> Wordings {
-  if not applies { return wordings }
+fn moves_made(played: Game) -> Run {
+  made = played.moves.size
+  bold("{made}", if made > played.puzzle.count_to_beat() { palette.warning } else { palette.text })
+}
+
+fn count_to_beat(played: Game) -> Run { bold("{played.puzzle.count_to_beat()}", palette.gold) }
+
+fn moves_of_count(played: Game) -> List<Run> {
+  [moves_made(played), plain("/"), count_to_beat(played)]
+}
+
+// Puts a notice after each wording.
+fn noted(wordings: Wordings, notice: Str) -> Wordings {
   wordings.flat_map(runs => ["   ", " "].map(gap => runs + [bold(gap + notice, palette.warning)]))
-    + wordings
 }
 
 fn message(state: App) -> Wordings {

@@ -13,7 +13,7 @@ table arrow_bytes(way: Direction) -> Str {
   :left  => "\x1b[D"
 }
 
-type Player { state: App, session: ui.Session }
+type Player { state: App, session: ui.Session, is_unsaved: Bool = false }
 
 fn Player.new(level: levels.Level = 1, size: (Int, Int) = (80, 24), seed: u64 = 1) -> Player {
   Player { state: App.new(seed, level, room_in(size.0, size.1)), session: ui.Session.new(size) }
@@ -21,7 +21,9 @@ fn Player.new(level: levels.Level = 1, size: (Int, Int) = (80, 24), seed: u64 = 
 
 fn Player.look(edit self, after: Duration) -> ignorable Frame {
   @session.advance(after)
-  @session.render((edit provider) => with ui.View = edit provider { show(edit @state) })
+  @session.render((edit provider) => with ui.View = edit provider {
+    show(edit @state, @is_unsaved)
+  })
 }
 
 // Returns the text on the screen after these keys are typed, once the robots have come to rest.
@@ -370,6 +372,39 @@ test "the list goes on past level 14, and long results are shortened but never c
     "Level 16  ★☆☆  {last.moves}/{last.to_beat}",
     "> Level 17  ☆☆☆",
   ]
+}
+
+test "Not saved is on every screen, and hides neither my moves nor the count to beat" {
+  var player = Player.new(level: 14, size: (17, 10))
+  player.is_unsaved = true
+  (moves, to_beat) = (each(0, 100, 10_000), player.state.game.puzzle.solution.size)
+  for made in 0..moves {
+    player.state.move(if made % 2 == 0 { :left } else { :right }, 0s)
+  }
+
+  player.press(each("", "h", "hl"))
+  for width in 17..=80 {
+    player.session.resize((width, 10))
+    screen = player.press("")
+    expect screen.count("Not saved") == 1
+    if player.state.list is none {
+      numbers = numbers_in(screen.lines()[0])
+      expect numbers == [moves, to_beat] or numbers.first_items(3) == [14, moves, to_beat]
+    }
+  }
+
+  expect player.press("").contains("Hinted")
+    == (player.state.game.is_hinted and player.state.list is none)
+}
+
+test "a window that's too small says Not saved too, if it has a line to spare" {
+  var player = Player.new()
+  player.is_unsaved = true
+  size = each((17, 10), (16, 24), (80, 3), (80, 2), (80, 1))
+  player.session.resize(size)
+  screen = player.press("")
+  expect screen.contains("Enlarge") and screen.contains("q quits")
+  expect screen.contains("Not saved") == (size.1 >= 3)
 }
 
 test "robots slide to their squares, and then the screen rests" {
