@@ -35,8 +35,8 @@ pub fn Keeper.keep_saving(edit self) {
 }
 
 // Gives that task a moment to try the latest change.
-pub fn catch_up() {
-  _ = backlog_changed.wait_until(1s, () => not Autosave.is_behind())
+pub fn catch_up(patience: Duration) {
+  _ = backlog_changed.wait_until(patience, () => not Autosave.is_behind())
 }
 
 const retry_interval = 500ms
@@ -44,15 +44,21 @@ const backlog_changed = tasks.Notify.new()
 pub const unsaved_changed = tasks.Notify.new()
 
 // What the view and that task tell each other.
-pub shared port Autosave = Backlog { offer, latest, is_behind, report, is_unsaved }
+pub shared port Autosave = Backlog { offer, latest, is_behind, is_overdue, report, is_unsaved }
 
-pub type Backlog { offered: List<u8>, tried: List<u8>, has_failed: Bool }
+pub type Backlog {
+  offered: List<u8>,
+  tried: List<u8>,
+  has_failed: Bool,
+  behind_since: MonotonicTime? = none,
+}
 
 pub fn Backlog.new(tried: [u8], has_failed: Bool) -> Backlog {
   Backlog { offered: tried, tried, has_failed }
 }
 
-fn Backlog.offer(edit self, contents: [u8]) {
+fn Backlog.offer(edit self, contents: [u8], now: MonotonicTime) {
+  if not @is_behind() { @behind_since = now }
   @offered = contents
   if @is_behind() { backlog_changed.wake_all() }
 }
@@ -60,6 +66,10 @@ fn Backlog.offer(edit self, contents: [u8]) {
 fn Backlog.latest(self) -> List<u8> { @offered }
 
 fn Backlog.is_behind(self) -> Bool { @offered != @tried }
+
+fn Backlog.is_overdue(self, now: MonotonicTime) -> Bool {
+  @is_behind() and @behind_since is some(since) and now - since > 250ms
+}
 
 fn Backlog.report(edit self, tried: [u8], has_failed: Bool) {
   if has_failed != @has_failed { unsaved_changed.wake_all() }

@@ -53,14 +53,17 @@ fn keeper_for(options: Options) -> Keeper {
 fn run_view(take state: App) -> (ui.Ending, App) {
   options = ui.Options { uses_mouse: false, redraw_on: keeper.unsaved_changed }
   ending = ui.run(edit state, options, (edit draft, edit provider) => with ui.View = edit provider {
-    // Ctrl-Z stops the saving too, and a game that's suspended may never run again.
     ui.intercept_keys(event => {
-      if event is :key(:char('z'), :ctrl) { keeper.catch_up() }
+      // Ctrl-Z stops the saving too, and a game that's suspended may never run again.
+      if event is :key(:char('z'), :ctrl) { keeper.catch_up(1s) }
+
+      // A flood of keys that each make a maze would leave the saving too little time.
+      if Autosave.is_overdue(Clock.monotonic()) { keeper.catch_up(100ms) }
       false
     })
 
     view.show(edit draft, Autosave.is_unsaved())
-    Autosave.offer(save_format.encode(draft))
+    Autosave.offer(save_format.encode(draft), Clock.monotonic())
   })
 
   (ending, state)

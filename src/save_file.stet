@@ -75,6 +75,7 @@ fn SaveFile.check_is_mine(edit self) -> Bool {
 }
 
 fn SaveFile.replace(edit self, contents: [u8], overwrite: system.Overwrite) {
+  if @path.display().ends_with("/") { fail io.error(@path, :is_folder) }
   target = file_details.resolve_link(@path)
   name = target.name() else fail io.error(@path, :is_folder)
   folder = match Disk.open_to_change(:path(target)) {

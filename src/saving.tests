@@ -188,6 +188,7 @@ test "quitting while unsaved says why, and exits with 1" {
   (arguments, reason) = each(
     ("HOME=", "neither XDG_STATE_HOME nor HOME is set"),
     ("--save missing/F", `"missing/F": no such file or folder`),
+    ("--save new/", `"new/": it's a folder`),
     ("XDG_STATE_HOME=/a_file", "folder"),
   )
   on_a_machine(() => {
