@@ -27,6 +27,9 @@ pub type App {
   pub readonly list: LevelList? = none,
   rng: Rng,
 }
+  // No maze is finished before it's played.
+  claim not @game.puzzle.start.are_gathered()
+
   // The current level is open, and a finish has always unlocked the next.
   claim @level <= @progress.furthest
   claim not @game.robots.are_gathered() or @level < @progress.furthest
@@ -120,7 +123,7 @@ pub fn App.saved(self) -> Saved {
 
 // Returns none for a game that this program can't have saved.
 pub fn App.resume(saved: Saved) -> App? {
-  if not saved.start.are_in(saved.ground) { return none }
+  if not saved.start.are_in(saved.ground) or saved.start.are_gathered() { return none }
   game = Game.resume(try Puzzle.solved(saved.ground, saved.start), saved.moves, saved.is_hinted)
   furthest = saved.progress.furthest
   if saved.level > furthest or (saved.level == furthest and game.robots.are_gathered()) {
@@ -128,6 +131,19 @@ pub fn App.resume(saved: Saved) -> App? {
   }
 
   App { level: saved.level, game, progress: saved.progress, rng: saved.rng }
+}
+
+// Whatever game is saved, it opens again, and all is as it was but for what was on show.
+pub proof fn coming_back_changes_nothing(left: App) {
+  claim if App.resume(left.saved()) returns opened {
+    opened is some(back)
+      and back.level == left.level
+      and identical(back.game, left.game)
+      and identical(back.progress, left.progress)
+      and identical(back.rng, left.rng)
+      and back.has_no_prompt()
+      and back.list is none
+  }
 }
 
 pub fn App.move(edit self, way: Direction, now: Duration) {

@@ -14,6 +14,10 @@ pub type Puzzle {
   claim @start.after(@gaps.maze, @solution).are_gathered()
   claim hints.is_hinted_solution(@gaps, @start, @solution)
 
+  // Solving it again, as opening a saved game does, gives the same puzzle.
+  claim Gaps.measure(@gaps.maze) is some(measured) and identical(Frozen.of(measured), @gaps)
+  claim @solution == hints.solve(@gaps, @start)
+
   // The count to beat isn't padded, by moves after the finish or by moves that walls stop.
   claim every made, way in @solution {
     is_real_move(@gaps.maze, @start.after(@gaps.maze, @solution[..made]), way)

@@ -87,6 +87,7 @@ test "a game that can't have been played is refused, even with the right checksu
     Saved { ..fair, level: 3 },
     Saved { ..fair, ground: Maze.new(5, 3) },
     Saved { ..fair, start: robots_on([at(0, 0), at(5, 0)]) },
+    Saved { ..fair, level: 1, start: robots_on([at(0, 0)]) },
     Saved { ..fair, moves: well_played().game.puzzle.solution },
   )
   var contents = concat([heading, bytes.encode(forged)])
