@@ -1,3 +1,4 @@
+import ./game { Finish }
 import ./helpers { at, robots_on }
 import ./levels { Room }
 import ./maze { Direction, Maze }
@@ -93,4 +94,15 @@ test "a game that can't have been played is refused, even with the right checksu
   var contents = concat([heading, bytes.encode(forged)])
   contents.put_le32(crc.crc32(0, contents))
   expect decode(contents) fails :damaged
+}
+
+// The first version that saved wrote this, after seed 1's level 1, a hint and a move. The count to
+// beat isn't in it, so a change to the hints could change a saved game's.
+const first_format: [u8] = embed "fixtures/first_format.game"
+
+test "a game from the first version that saved is still the same game" {
+  state = decode(first_format)
+  expect (state.level, state.game.puzzle.count_to_beat()) == (2, 14)
+  expect state.game.moves == [:left] and state.game.is_hinted
+  expect state.progress.best.get(1) == Finish { stars: 3, moves: 9, to_beat: 10 }
 }
