@@ -2,8 +2,10 @@
 
 ## Open questions
 - A hint should cost its stars for good "on the same maze". A very small window has so few mazes
-  that a new one can, by chance, have the walls of one that was hinted. It counts as a new maze, and
-  can earn three stars. Should it?
+  that a new one can, by chance, have the walls of one that was hinted. At 17 by 10, where the robots
+  fill every square, that's about one in 20 at level 14, and one in 500 at level 1. It counts as a
+  new maze, and can earn three stars. Should it? Remembering hinted walls would close that gap, but
+  a player in such a window would then be dealt more and more mazes that start as "Hinted".
 
 ## Rules that must always hold
 1. When I press an arrow, every robot steps one square that way, unless a wall is in its way.
@@ -72,6 +74,9 @@
 - The folder for the usual file is made if it's missing. The folder for `--save FILE` isn't.
 - "Not saved" is on every screen of three lines or more, if it fits. A narrow score drops "Hinted"
   and then the level for it. If even the moves and the count leave no room, it replaces the keys.
+- Every change is saved at once. Keys don't wait for that, unless saving falls a quarter of a second
+  behind, and then each waits for up to a tenth.
+- A read-only file opens, and shows "Not saved" from the first change.
 - A save that fails is tried again twice a second, and once more at the end.
 - If another program puts a different file in my game's place while I play, that's left alone, and
   I see "Not saved". If my file is just removed, it's written again at the next change, or at the end.

@@ -4,8 +4,9 @@ A puzzle for the terminal. Every robot obeys the same arrow key, so use the wall
 twelve together on one square. Robots that meet merge into a stack, which shows how many it holds.
 
     stet build
-    tmp/main
-    tmp/main --level 8 --seed 42    # start further on, and get the same mazes each time
+    tmp/main                        # play your saved game
+    tmp/main --save FILE            # keep a game in another file
+    tmp/main --level 8 --seed 42    # practice further on, with the same mazes each time
 
 | Key | What it does |
 |-|-|
@@ -15,6 +16,7 @@ twelve together on one square. Robots that meet merge into a stack, which shows 
 | h | Show a hint. Press it again to play that move |
 | n | Get another maze of this level |
 | Enter | Go to the next level, once the robots are gathered |
+| l | Open the list of levels. There, up and down select, Enter plays, and l or Escape closes |
 | q | Quit |
 
 Mazes grow from open courtyards of about 10 moves to labyrinths of about 130 at level 14. The count
@@ -22,7 +24,16 @@ to beat is the length of the program's own solution, which is the one that its h
 seldom the shortest.
 
 It needs a UTF-8 terminal, and is best at 80 by 24 or larger. A smaller window gets smaller mazes,
-so the levels may stop getting harder in a window under 80 by 24. It saves nothing.
+so the levels may stop getting harder in a window under 80 by 24.
+
+A finish earns ★★★ for beating the count, ★★☆ for matching it and ★☆☆ for going over. Once a hint
+has been shown on a maze, it earns ★☆☆. The list has each level's best result, and your total.
+
+Your game is saved as you play, in `gather/game` under XDG_STATE_HOME, or else under ~/.local/state.
+With `--save FILE`, `--level` and `--seed` say how a new game begins, and are refused with exit 2 if
+FILE exists. Without it they mean practice, which uses no file. A file that's damaged, unreadable,
+not a saved game or in use is left alone, and the program exits with 1. If saving fails you can play
+on, and see "Not saved" until it works. Quitting then says why, and exits with 1.
 
 ## What's proved
 Each proof is about calls that return, and stops short of the keyboard and the screen.
@@ -44,12 +55,25 @@ Each proof is about calls that return, and stops short of the keyboard and the s
   when they're as many.
 - **The actions that the keys call.** Undo drops the last move, and restart drops them all. Asking
   for a hint moves nobody, and asking again plays it. None of those changes the puzzle or the level.
-  The next level only opens after a finish, and a maze that's under way is only dropped at a
-  second request, with no move, undo, restart or hint in between. A slide is always of the last
-  counted move.
+  Asking for the next level only works after a finish. Asking for a new maze only drops one that's
+  under way at a second request, with no move, undo, restart or hint in between. A slide is always
+  of the last counted move.
+- **Stars.** A finish has three stars exactly if it's unhinted and under the count, and two exactly
+  if it's unhinted and matches it. A maze is hinted from the moment that a hint is on show, and
+  stays so until a new maze is drawn. By chance, that may have the same walls (see NOTES.md).
+- **Results.** No action makes a level's best result worse or closes a level. A result only changes
+  to the finish that's on the board, at the level being played. The finishing move records it by the
+  rule for the better one, and unlocks the next level.
+- **The list.** Opening it, selecting and closing it change nothing else. The selection is always an
+  open level, and among the rows that are chosen for the screen. Choosing it begins that level, but
+  asks first if a maze is under way.
+- **Coming back.** What's taken from a game to be saved is always accepted again, and gives the same
+  level, maze, count, robots, moves, hinted mark, results and mazes to come. Turning that into bytes
+  and keeping them in a file is only tested.
 - **A window too small for any maze.** A window has room for a maze exactly if it's at least 17 by
-  10. Without that room, asking for a new maze or the next level changes nothing at all, not even
-  the mazes to come. A maze is only ever replaced by one that fits the room.
+  10. Without that room, asking for a new maze, the next level, the list or a level in it changes
+  nothing at all, not even the mazes to come. A maze is only ever replaced by one that fits the
+  room.
 - **Walls.** At every size of square, the character that's chosen for a side is a wall exactly if a
   robot can't step that way, and the inside is left clear. A new maze fits the room that it was
   made for, if that's at least 4 by 3 squares, and its layout stays inside the space it's given.
@@ -59,6 +83,7 @@ Each proof is about calls that return, and stops short of the keyboard and the s
 - Each maze's table of distances is checked for a move that brings any two robots closer. The search
   that fills the table isn't proved. A maze that failed the check would cause a panic, and wouldn't
   be offered.
+- A saved game's checksum is checked as it's opened, and its maze is solved again.
 - Indexes and arithmetic keep a guard wherever the compiler can't show that they're safe. Only
   finding a hint is proved never to panic.
 
@@ -66,23 +91,29 @@ Each proof is about calls that return, and stops short of the keyboard and the s
 - That generated mazes are connected and pass that check, that they're as large as their level and
   the window allow, that each is a new one, and that the levels get harder at 80 by 24.
 - Which key calls which action, that the window's real size is passed on, and all that reaches the
-  screen: the walls and their corners, the number on each stack, the hint's arrows, the score and
-  the messages. Tests read those back from the screen, in windows of many sizes, and compare them
-  with a model after each key. The model takes the hint, the number of hints to go and the count to
-  beat from the program.
+  screen: the walls and their corners, the number on each stack, the hint's arrows, the score, the
+  messages, the stars and the list with its total. Tests read those back from the screen, in windows
+  of many sizes, and compare them with a model after each key. The model takes the hint, the number
+  of hints to go and the count to beat from the program.
 - That a window of any width from 17 columns shows the score, the message and every key, and no
   wrong number.
 - That no key changes the game in a window under 17 by 10, and that the screen there only asks for
-  a larger window and says how to quit.
+  a larger window, says how to quit, and says "Not saved" if that's so.
 - That the words, walls and robots stand out from their background with 16 colors, 256 or millions.
   A terminal's own theme can change the 16.
 - That with millions of colors each robot is drawn in a color of its own and keeps it as it moves,
   that a stack wears the color of one of its robots, and that the stack of twelve is gold. With 16
   colors, some robots share one.
 - That a sliding stack keeps to its path, and that one which a wall holds stays still.
-- The built program, which test/run.stet plays through all 14 levels on a pseudo-terminal.
+- That a game's bytes read back, and that a file that's cut short or has a byte changed is refused.
+- Saving: the options, the file's place, that only one game has the file, "Not saved" and the exit
+  codes. On a simulated disk, a crash, a power cut or a failure at any step leaves a game that
+  opens.
+- The built program, on a pseudo-terminal. test/run.stet plays through all 14 levels, and
+  test/saving.py kills it, suspends it, closes its terminal and starts rivals while it saves.
 
-Which hues the walls and words have, and the look of the larger robots, have almost no check.
+Which hues the walls and words have, and the look of the larger robots, have almost no check. That
+saving keeps up with a flood of keys was only measured by hand.
 
 ## The code
 | In src/ | What it has |
@@ -91,6 +122,9 @@ Which hues the walls and words have, and the look of the larger robots, have alm
 | gaps, hints, reshuffling | How many moves join two squares, and the hints that follow from that, with their proof |
 | carve, puzzle, levels | Random mazes, solved puzzles and the difficulty curve |
 | game, app | An attempt at one puzzle, and the state of the interface |
-| view, board, sprites, palette | The keys and the drawing |
+| progress | The levels that are open, and their best results |
+| view, list_view, board, sprites, palette | The keys and the drawing |
+| save_format, save_file, keeper | A game as bytes, its locked file, and the task that saves it |
+| saving.tests | Runs main on a simulated machine |
 | picture.tests | Reads a maze back from the screen, for the other tests |
 | contrast.tests | Checks that a screen's colors can be told apart, for the other tests |
