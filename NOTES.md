@@ -2,10 +2,10 @@
 
 ## Open questions
 - A hint should cost its stars for good "on the same maze". A very small window has so few mazes
-  that a new one can, by chance, have the walls of one that was hinted. At 17 by 10, where the robots
-  fill every square, that's about one in 20 at level 14, and one in 500 at level 1. It counts as a
-  new maze, and can earn three stars. Should it? Remembering hinted walls would close that gap, but
-  a player in such a window would then be dealt more and more mazes that start as "Hinted".
+  that a new one can, by chance, have the walls of one that was hinted. At 17 by 10, where the
+  robots fill every square, that's about one in 20 at level 14, and one in 500 at level 1. It counts
+  as a new maze, and can earn three stars. Should it? Remembering hinted walls would close that gap,
+  but a player in such a window would then be dealt more and more mazes that start as "Hinted".
 
 ## Rules that must always hold
 1. When I press an arrow, every robot steps one square that way, unless a wall is in its way.
@@ -67,7 +67,8 @@
 - Enter in the list has to be pressed twice to drop a maze that's under way. Any other key cancels
   that question, and then does what it always does there. The question that `n` asks is separate.
 - Closing the list brings back any hint or question that was on show.
-- A narrow list writes `L1` for `Level 1`. A row that's still too long leaves out its moves and count.
+- A narrow list writes `L1` for `Level 1`. A row that's still too long leaves out its moves and
+  count.
 
 ### Saving
 - A new game is saved as soon as it begins. A hint, a question or the list on show isn't saved.
@@ -78,6 +79,7 @@
   behind, and then each waits for up to a tenth.
 - A read-only file opens, and shows "Not saved" from the first change.
 - A save that fails is tried again twice a second, and once more at the end.
-- If another program puts a different file in my game's place while I play, that's left alone, and
-  I see "Not saved". If my file is just removed, it's written again at the next change, or at the end.
-- Ctrl-C while unsaved says why and exits with 1, as `q` does. A signal still ends it by that signal.
+- If another program puts a different file in my game's place while I play, that's left alone, and I
+  see "Not saved". If my file is just removed, it's written again at the next change, or at the end.
+- Ctrl-C while unsaved says why and exits with 1, as `q` does. A signal still ends it by that
+  signal.
