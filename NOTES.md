@@ -1,11 +1,7 @@
 # Notes
 
 ## Open questions
-- A hint should cost its stars for good "on the same maze". A very small window has so few mazes
-  that a new one can, by chance, have the walls of one that was hinted. At 17 by 10, where the
-  robots fill every square, that's about one in 20 at level 14, and one in 500 at level 1. It counts
-  as a new maze, and can earn three stars. Should it? Remembering hinted walls would close that gap,
-  but a player in such a window would then be dealt more and more mazes that start as "Hinted".
+None.
 
 ## Rules that must always hold
 1. When I press an arrow, every robot steps one square that way, unless a wall is in its way.
@@ -29,12 +25,16 @@
     moves. A stack wears the color of one of its robots, and the stack of twelve is gold. So no two
     stacks on the screen have the same color.
 11. While saving works, quitting and coming back never changes my game: the level, the maze, its
-    count, the robots, my moves, "Hinted", my results and the mazes to come. Ctrl-C and closing the
-    terminal lose nothing either, and a kill loses at most the last second.
+    count, the robots, my moves, "Hinted", my results, the maze that I left and the mazes to come.
+    Ctrl-C and closing the terminal lose nothing either, and a kill loses at most the last second.
 12. A crash never leaves a save that can't be opened.
 13. A file that's damaged, unreadable, not a saved game or in use by another game is left alone.
 14. A level's best result never gets worse, and comes from a finish that I really played.
-15. No keys win back, on the same maze, the stars that a hint cost me.
+15. No keys win back, on the same maze, the stars that a hint cost me. So a hinted maze is still
+    hinted when `b` brings it back. A freshly dealt maze is a new one, even if its walls happen to
+    match an earlier one's.
+16. `b` gives me the very maze that I left, at the level where I played it.
+17. Going back deals no maze, so it uses up none of those to come.
 
 ## Other rules
 - A key that moves no robot isn't counted as a move.
@@ -65,10 +65,20 @@
   a tie keeps the earlier one. A small window's maze counts like any other.
 - The list runs from level 1 to the highest that I've begun or unlocked, even by `--level`.
 - Enter in the list has to be pressed twice to drop a maze that's under way. Any other key cancels
-  that question, and then does what it always does there. The question that `n` asks is separate.
+  that question, and then does what it always does there. Those of `n` and `b` are separate.
 - Closing the list brings back any hint or question that was on show.
 - A narrow list writes `L1` for `Level 1`. A row that's still too long leaves out its moves and
   count.
+
+### Going back
+- `b` opens the maze that I last left, by `n`, Enter, the list or `b`, at its start, with 0 moves.
+  Only that one is remembered. It's saved with my game, and an older save has none.
+- `b` has to be pressed twice to leave a maze that's under way. Whatever cancels `n`'s question
+  cancels this one, and either key replaces the other's question with its own.
+- `b` does nothing if I've left no maze, the list is open, or the window is too small for either
+  maze. Any hint or question then stays, except the list's question, which any key cancels.
+- `b` is among the keys exactly when it works, unless even its letter doesn't fit.
+- While the window is too small for either maze, `b`'s question is hidden, until the window grows.
 
 ### Saving
 - A new game is saved as soon as it begins. A hint, a question or the list on show isn't saved.
