@@ -14,6 +14,12 @@ pub data Hint { way: Direction, moves_left: Size }
 // The latest move, for animating it. `at` is the time since the program started.
 pub data Motion { from: Robots, way: Direction, at: Duration }
 
+// What has been asked for once, and has to be asked for again because my maze is under way.
+pub type Question = new_maze | go_back
+
+// A maze that I've left. Its moves are gone, but a hint's cost stays with it.
+pub data LeftMaze { level: Level, puzzle: Puzzle, is_hinted: Bool }
+
 // `is_confirming` is whether the list has asked for Enter again.
 pub data LevelList { selected: Level, is_confirming: Bool = false }
 
@@ -22,7 +28,8 @@ pub type App {
   pub readonly game: Game,
   pub readonly progress: Progress,
   pub readonly hint: Hint? = none,
-  pub readonly is_confirming_new_maze: Bool = false,
+  pub readonly left: LeftMaze? = none,
+  pub readonly question: Question? = none,
   pub readonly motion: Motion? = none,
   pub readonly list: LevelList? = none,
   rng: Rng,
@@ -53,8 +60,8 @@ pub type App {
   // No hint is shown for free.
   claim @hint is none or @game.is_hinted
 
-  // A hint and the question about a new maze share a line, so neither may hide the other.
-  claim @hint is none or not @is_confirming_new_maze
+  // A hint and a question share a line, so neither may hide the other.
+  claim @hint is none or @question is none
 
   // An animation is always of the last counted move, and ends where the robots really are.
   claim if @motion is some(last) {
@@ -80,7 +87,7 @@ spec fn App.begins(self, level: Int, room: Room) -> Bool {
     and levels.is_fit_to_offer(@game.puzzle, room)
 }
 
-spec fn App.has_no_prompt(self) -> Bool { @hint is none and not @is_confirming_new_maze }
+spec fn App.has_no_prompt(self) -> Bool { @hint is none and @question is none }
 
 // Nothing differs but the list: not the maze, a hint or a question on show, or the mazes to come.
 spec fn App.differs_only_in_list(self, before: App) -> Bool {
@@ -198,7 +205,7 @@ pub fn App.ask_for_hint(edit self, now: Duration) {
   if @hint is some(shown) { return @move(shown.way, now) }
   way = @game.hint() else return
   @game.mark_hinted()
-  @is_confirming_new_maze = false
+  @question = none
   @hint = Hint { way, moves_left: @game.hints_to_finish() }
 }
 
@@ -212,22 +219,41 @@ pub fn App.next_level(edit self, room: Room) {
   if room.holds_a_maze() and @game.outcome() is not none { @begin(@level + 1, room) }
 }
 
-// Undo can't bring a maze back, so one that's under way is only dropped at the second request.
+// Nothing brings back a maze's moves, so one that's under way is only dropped at the second
+// request.
 pub fn App.ask_for_new_maze(edit self, room: Room) {
   spec has_work_to_lose = old @game.moves.size > 0 and not (old @game.robots).are_gathered()
   claim if not room.holds_a_maze() {
     identical(self, old self)
-  } else if has_work_to_lose and not old @is_confirming_new_maze {
-    @continues(old self, old @game.moves) and @is_confirming_new_maze and @hint is none
+  } else if has_work_to_lose and old @question != :new_maze {
+    @continues(old self, old @game.moves) and @question == :new_maze and @hint is none
   } else {
     @begins(old @level, room) and @has_no_prompt()
   }
 
   if not room.holds_a_maze() { return }
-  if @game.is_under_way() and not @is_confirming_new_maze {
-    (@hint, @is_confirming_new_maze) = (none, true)
+  if @game.is_under_way() and @question != :new_maze {
+    (@hint, @question) = (none, :new_maze)
   } else {
     @begin(@level, room)
+  }
+}
+
+pub fn App.can_go_back(self, room: Room) -> Bool {
+  left = @left else return false
+  @list is none
+    and room.holds_a_maze()
+    and room.holds(@game.puzzle.gaps.maze)
+    and room.holds(left.puzzle.gaps.maze)
+}
+
+// As with a new maze, one that's under way is only left at the second request.
+pub fn App.ask_to_go_back(edit self, room: Room) {
+  if not @can_go_back(room) { return }
+  if @game.is_under_way() and @question != :go_back {
+    (@hint, @question) = (none, :go_back)
+  } else if @left is some(left) {
+    @switch_to(left.level, Game.resume(left.puzzle, [], left.is_hinted))
   }
 }
 
@@ -287,10 +313,16 @@ fn App.begin(edit self, level: Level, room: Room) {
   // Nobody gives up their maze for one that they can't see.
   claim @game.puzzle.gaps.maze.columns <= room.columns and @game.puzzle.gaps.maze.rows <= room.rows
 
-  @clear_prompts()
-  @motion = none
-  @level = level
-  @game = Game.new(levels.fresh_puzzle(edit @rng, level, room))
+  @switch_to(level, Game.new(levels.fresh_puzzle(edit @rng, level, room)))
 }
 
-fn App.clear_prompts(edit self) { (@hint, @is_confirming_new_maze) = (none, false) }
+// Every change of maze comes through here, so the one that's left is always remembered.
+fn App.switch_to(edit self, level: Level, take next: Game) {
+  @clear_prompts()
+  @motion = none
+  @left = LeftMaze { level: @level, puzzle: @game.puzzle, is_hinted: @game.is_hinted }
+  @level = level
+  @game = next
+}
+
+fn App.clear_prompts(edit self) { (@hint, @question) = (none, none) }

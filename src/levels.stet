@@ -1,7 +1,7 @@
 // The difficulty curve. Mazes grow larger and more winding, and take more moves to solve.
 import random { Rng }
 import ./carve { Shape }
-import ./maze { Columns, Rows }
+import ./maze { Columns, Maze, Rows }
 import ./puzzle { Puzzle }
 import ./robots { Robots }
 
@@ -18,6 +18,10 @@ const min_columns = 4
 const min_rows = 3
 
 pub fn Room.holds_a_maze(self) -> Bool { @columns >= min_columns and @rows >= min_rows }
+
+pub fn Room.holds(self, ground: Maze) -> Bool {
+  ground.columns <= @columns and ground.rows <= @rows
+}
 
 // Mazes of one size vary widely, so several are solved, and the one nearest the target is offered.
 const candidates = 24

@@ -45,6 +45,7 @@ pub fn show(edit state: App, is_unsaved: Bool) {
     if ui.is_pressed(:char('q')) { ui.quit() }
     if state.list is none {
       if ui.is_pressed(:char('n')) { state.ask_for_new_maze(room) }
+      if ui.is_pressed(:char('b')) { state.ask_to_go_back(room) }
       if ui.is_pressed(:enter) { state.next_level(room) }
       if ui.is_pressed(:char('l')) { state.open_list(room) }
 
@@ -92,7 +93,8 @@ fn draw(edit frame: Frame, state: App, is_unsaved: Bool, now: Duration) {
     frame.put(0, line, blank, Style { background: palette.night })
   }
 
-  if state.list is some(list) and room_in(frame.columns, frame.rows).holds_a_maze() {
+  room = room_in(frame.columns, frame.rows)
+  if state.list is some(list) and room.holds_a_maze() {
     return draw_list(edit frame, state.progress, list, is_unsaved)
   }
 
@@ -124,7 +126,7 @@ fn draw(edit frame: Frame, state: App, is_unsaved: Bool, now: Duration) {
   }
 
   put_line(edit frame, 0, top)
-  put_line(edit frame, frame.rows - 2, message(state))
+  put_line(edit frame, frame.rows - 2, message(state, room))
   put_line(edit frame, frame.rows - 1, bottom)
 }
 
@@ -147,7 +149,7 @@ fn too_small_advice(state: App, width: Int, height: Int) -> List<List<Text>> {
 
   if not room_in(width, height).holds_a_maze() { return [enlarge, quit] }
 
-  offer: List<Text> = if state.is_confirming_new_maze {
+  offer: List<Text> = if state.question == :new_maze {
     ["n again drops this maze", "n again drops it"]
   } else {
     ["n tries a smaller maze", "n: smaller maze"]
@@ -198,14 +200,26 @@ fn noted(wordings: Wordings, notice: Str) -> Wordings {
   wordings.flat_map(runs => ["   ", " "].map(gap => runs + [bold(gap + notice, palette.warning)]))
 }
 
-fn message(state: App) -> Wordings {
+fn message(state: App, room: Room) -> Wordings {
   if verdict(state.game) is some(words) { return all_bold(words, palette.gold) }
-  if state.is_confirming_new_maze {
+  if state.question == :new_maze {
     return all_bold(
       [
         "Press n again to drop this maze, or just play on.",
         "Press n again to drop this maze.",
         "n again drops it",
+      ],
+      palette.warning,
+    )
+  }
+
+  // Nobody is asked to press a key that would do nothing.
+  if state.question == :go_back and state.can_go_back(room) {
+    return all_bold(
+      [
+        "Press b again to go back and lose your moves, or just play on.",
+        "Press b again to go back.",
+        "b again goes back",
       ],
       palette.warning,
     )

@@ -321,14 +321,14 @@ test "the game's keys do nothing in the list, and Enter asks before it drops my 
 test "any other key cancels the list's question" {
   var player = Player.new()
   expect player.press("{right}l\r").contains("Enter again")
-  key: Text = each(typed("U"), typed("D"), right, "x", "n", "\t", "\x7f", "\x1b[5~", "ll")
+  key: Text = each(typed("U"), typed("D"), right, "x", "n", "b", "\t", "\x7f", "\x1b[5~", "ll")
   expect not player.press(key).contains("Enter again")
   expect player.press("\r").contains("Enter again") and player.state.game.moves.size == 1
 }
 
-test "the list and n don't answer each other's questions" {
+test "the list doesn't answer the question of n or b, nor they the list's" {
   var player = Player.new()
-  player.press(each("{right}nl\r", "{right}l\rln"))
+  player.press(each("{right}nl\r", "{right}l\rln", "n{right}bl\r", "n{right}l\rlb"))
   expect player.state.game.moves.size == 1
 }
 
@@ -372,6 +372,84 @@ test "the list goes on past level 14, and long results are shortened but never c
     "Level 16  ★☆☆  {last.moves}/{last.to_beat}",
     "> Level 17  ☆☆☆",
   ]
+}
+
+test "b gives me another go at the maze that I left, and then the one that I pressed it in" {
+  var player = Player.new()
+  first = player.picture()
+  expect player.press("") == player.press("b")
+  expect player.press(the_eleven).contains("★☆☆")
+  second = player.press("\r")
+  expect second.contains("Level 2   Moves 0   To beat 14")
+
+  expect player.press("b").contains("Level 1   Moves 0   To beat 10") and player.picture() == first
+  expect player.press(the_nine).contains("★★★")
+  expect rows_in(player.press("l"))[0] == "> Level 1  ★★★  9/10"
+  expect player.press("lb") == second
+}
+
+test "only the last maze is remembered, and going back uses up none of those to come" {
+  var player = Player.new(level: 14)
+  for (key, to_beat) in [("n", 137), ("b", 139), ("b", 137), ("b", 139), ("n", 131), ("b", 139)] {
+    expect player.press(key).contains("Moves 0   To beat {to_beat}")
+  }
+}
+
+test "b asks before it leaves a maze that's under way, and b and n replace each other's question" {
+  var player = Player.new(level: 14)
+  player.press(typed("nL"))
+  under_way = player.picture()
+  for key in ["b", "n", "b"] {
+    screen = player.press(key)
+    expect screen.contains("Press {key} again") and screen.contains("Moves 1   To beat 137")
+    expect player.picture() == under_way
+  }
+
+  expect player.press("b").contains("Moves 0   To beat 139")
+  expect player.press("b").contains("Moves 0   To beat 137")
+}
+
+test "b does nothing in the list, and brings back the maze that I left by it" {
+  var player = Player.new()
+  second = player.press("{the_nine}\r")
+  expect player.press("l") == player.press("b")
+  expect player.press(typed("U\r")).contains("Level 1   Moves 0")
+  expect player.press("b") == second and second.contains("Level 2   Moves 0   To beat 14")
+}
+
+test "b does nothing in a window that's too small for either maze" {
+  var player = Player.new(level: 14)
+  player.session.resize((40, 12))
+  small = player.press("n")
+  expect small.contains("To beat 36") and player.press("b") == small
+  player.session.resize((80, 24))
+  large = player.press("b")
+  expect large.contains("To beat 139")
+
+  player.session.resize((40, 12))
+  player.press("b")
+  player.session.resize((80, 24))
+  expect player.press("") == large
+}
+
+test "b's question is hidden and can't be answered while the maze that I left doesn't fit" {
+  var player = Player.new(level: 14)
+  player.session.resize((40, 12))
+  unasked = player.press("n{right}")
+  player.session.resize((80, 24))
+  asked = player.press("b")
+  player.session.resize((40, 12))
+  expect player.press("") == unasked and player.press("b") == unasked
+  player.session.resize((80, 24))
+  expect player.press("") == asked and asked.contains("Press b again")
+}
+
+test "going back doesn't win back the stars that a hint cost, or charge them to the other maze" {
+  var player = Player.new()
+  expect not player.press(each("hn", "hhnn", "hl\r", "nbhb", "h{the_nine}\r")).contains("Hinted")
+  expect player.press("b").contains("Hinted") and hinted_way(player.press("")) is none
+  expect not player.press("b").contains("Hinted")
+  expect player.press("b{the_nine}").contains("You beat the count by 1! ★☆☆")
 }
 
 test "Not saved is on every screen, and hides neither my moves nor the count to beat" {
@@ -455,9 +533,9 @@ test "during a slide, nothing changes outside the paths of the stacks that can m
   }
 }
 
-test "undo, restart and a new maze cut a slide short" {
+test "undo, restart, a new maze and going back cut a slide short" {
   var player = Player.new()
-  player.session.send_keys("{right}{each("u", "r", "nn")}")
+  player.session.send_keys(each("{right}u", "{right}r", "{right}nn", "n{right}bb"))
   at_once = player.look(0s).text()
   expect player.look(slide_time / 2).text() == at_once and player.press("") == at_once
 }
