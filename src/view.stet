@@ -113,7 +113,7 @@ fn draw(edit frame: Frame, state: App, is_unsaved: Bool, now: Duration) {
     board.draw_arrows(edit frame, ground, layout, state.game.robots, hint.way)
   }
 
-  var top = score(state), bottom = key_list(state.game)
+  var top = score(state), bottom = key_list(state.game, state.can_go_back(room))
   if state.game.is_hinted { top = noted(top, "Hinted") + top }
   if is_unsaved {
     // The warning is always on show. It comes before the level and the keys, but not the moves.
@@ -262,15 +262,21 @@ fn verdict(played: Game) -> List<Text>? {
 
 fn star_row(stars: Int) -> Text { "★".repeat(stars) + "☆".repeat(max_stars - stars) }
 
-fn key_list(played: Game) -> Wordings {
+fn key_list(played: Game, can_go_back: Bool) -> Wordings {
   var keys: List<(Str, Str)> = if played.outcome() is none {
     [("←↑↓→", "move"), ("h", "hint")]
   } else {
     [("Enter", "next level")]
   }
 
-  keys.extend([("u", "undo"), ("r", "restart"), ("n", "new maze"), ("l", "levels"), ("q", "quit")])
-  key_wordings(keys)
+  keys.extend([("u", "undo"), ("r", "restart"), ("n", "new maze")])
+  if can_go_back { keys.push(("b", "back")) }
+  keys.extend([("l", "levels"), ("q", "quit")])
+  if not can_go_back { return key_wordings(keys) }
+
+  // b is only left out if there's no room for the letters even without a margin.
+  letters = keys.map(((key, _)) => key).join(" ")
+  key_wordings(keys) + all_bold([letters, letters.replace(" b", "")], palette.text)
 }
 
 fn key_wordings(keys: [(Str, Str)]) -> Wordings {

@@ -571,6 +571,29 @@ test "a narrow window still lists every key" {
   expect player.press("").contains("←↑↓→ hint undo restart new maze {last_keys}")
 }
 
+test "b back is among the keys exactly when it works" {
+  var player = Player.new(level: 14)
+  expect player.press("").contains("n new maze  l levels")
+  player.session.resize((40, 12))
+  player.press("n")
+  expect keys_on_show(player.look(0s)) == "←↑↓→ h u r n l q"
+  player.session.resize((80, 24))
+  expect player.press("").contains("n new maze  b back  l levels  q quit")
+  expect not player.press("l").contains("back")
+}
+
+test "b is only left out of the keys where even its letter doesn't fit" {
+  (width, is_finished, keys) = each(
+    (18, false, "←↑↓→ h u r n b l q"),
+    (17, false, "←↑↓→ h u r n l q"),
+    (17, true, "Enter u r n b l q"),
+  )
+  var player = Player.new(size: (width, 10))
+  player.press("n")
+  if is_finished { player.press(player.solution_keys()) }
+  expect keys_on_show(player.look(0s)) == keys
+}
+
 fn numbers_in(line: Str) -> List<Int> {
   line.char_list()
     .split_where(char => not char.is_digit())
@@ -704,6 +727,7 @@ type Action =
   | restart
   | hint
   | new_maze
+  | back
   | enter
   | list
   | escape
@@ -714,6 +738,7 @@ type Action =
 type Actions = List<Action> where it.size <= 24
 
 data Earned { stars: Int, moves: Int, to_beat: Int }
+data Left { level: Int, to_beat: Int, start: Picture, is_hinted: Bool }
 
 // What a player expects, from the rules alone. `trail` has the start, and one picture for each
 // move.
@@ -723,8 +748,9 @@ type Model {
   to_beat: Int,
   trail: List<Picture>,
   hint: Direction? = none,
-  is_asked: Bool = false,
+  asked: Char? = none,  // the key that has to be pressed again
   is_hinted: Bool = false,
+  left: Left? = none,
   finishes: List<(Int, Earned)> = [],  // every finish so far, with its level
   selected: Int? = none,               // none unless the list is open
   is_asked_in_list: Bool = false,
@@ -735,9 +761,13 @@ fn Model.now(self) -> Picture { @trail[@trail.size - 1] }
 fn Model.is_gathered(self) -> Bool { @now().stacks.size == 1 }
 
 // A square takes at least 4 columns and 2 lines. The rest is one outer wall and 3 lines of text.
-fn Model.can_see(self) -> Bool {
-  4 * @now().columns + 1 <= @window.0 and 2 * @now().rows + 4 <= @window.1
+fn Model.fits(self, shown: Picture) -> Bool {
+  4 * shown.columns + 1 <= @window.0 and 2 * shown.rows + 4 <= @window.1
 }
+
+fn Model.can_see(self) -> Bool { @fits(@now()) }
+
+fn Model.can_see_both(self) -> Bool { @can_see() and @left is some(left) and @fits(left.start) }
 
 fn Model.can_see_any_maze(self) -> Bool { @window.0 >= 17 and @window.1 >= 10 }
 
@@ -751,7 +781,24 @@ fn Model.new(edit player: Player, window: (Int, Int), level: Int) -> Model {
 }
 
 fn Model.begin(edit self, edit player: Player, level: Int) {
-  self = Model { ..Model(edit player, @window, level), finishes: @finishes }
+  self = Model { ..Model(edit player, @window, level), finishes: @finishes, left: @as_left() }
+}
+
+fn Model.as_left(self) -> Left {
+  Left { level: @level, to_beat: @to_beat, start: @trail[0], is_hinted: @is_hinted }
+}
+
+// This takes nothing from the program, so the maze has to be the one that was seen before.
+fn Model.return_to(edit self, left: Left) {
+  self = Model {
+    window: @window,
+    level: left.level,
+    to_beat: left.to_beat,
+    trail: [left.start],
+    is_hinted: left.is_hinted,
+    left: @as_left(),
+    finishes: @finishes,
+  }
 }
 
 fn Model.furthest(self) -> Int { @finishes.map(((level, _)) => level + 1).max() else 1 }
@@ -772,12 +819,12 @@ fn Model.move(edit self, way: Direction) {
     if @is_gathered() { @finishes.push((@level, @earned())) }
   }
 
-  (@hint, @is_asked) = (none, false)
+  (@hint, @asked) = (none, none)
 }
 
-fn Model.go_back(edit self, moves: Int) {
+fn Model.rewind(edit self, moves: Int) {
   @trail.truncate(max(moves, 0) + 1)
-  (@hint, @is_asked) = (none, false)
+  (@hint, @asked) = (none, none)
 }
 
 // Does it in both the program and the model, and compares them.
@@ -800,6 +847,7 @@ fn key_for(action: Action) -> Str? {
     :restart => "r"
     :hint => "h"
     :new_maze => "n"
+    :back => "b"
     :enter => "\r"
     :list => "l"
     :escape => "\x1b"
@@ -831,11 +879,11 @@ fn Model.act_in_maze(edit self, edit player: Player, action: Action) {
     }
     :undo => {
       player.press("u")
-      if @can_see() { @go_back(@trail.size - 2) }
+      if @can_see() { @rewind(@trail.size - 2) }
     }
     :restart => {
       player.press("r")
-      if @can_see() { @go_back(0) }
+      if @can_see() { @rewind(0) }
     }
     :hint => {
       player.press("h")
@@ -843,17 +891,27 @@ fn Model.act_in_maze(edit self, edit player: Player, action: Action) {
         if @hint is some(way) {
           @move(way)
         } else {
-          (@hint, @is_asked, @is_hinted) = (player.state.game.hint(), false, true)
+          (@hint, @asked, @is_hinted) = (player.state.game.hint(), none, true)
         }
       }
     }
     :new_maze => {
       player.press("n")
       if @can_see_any_maze() {
-        if @trail.size == 1 or @is_gathered() or @is_asked {
+        if @trail.size == 1 or @is_gathered() or @asked == 'n' {
           @begin(edit player, @level)
         } else {
-          (@hint, @is_asked) = (none, true)
+          (@hint, @asked) = (none, 'n')
+        }
+      }
+    }
+    :back => {
+      player.press("b")
+      if @can_see_both() and @left is some(left) {
+        if @trail.size == 1 or @is_gathered() or @asked == 'b' {
+          @return_to(left)
+        } else {
+          (@hint, @asked) = (none, 'b')
         }
       }
     }
@@ -908,7 +966,9 @@ fn Model.check(self, frame: Frame, hints_to_finish: Int) {
 
   @check_message(lines[@window.1 - 2], hints_to_finish)
 
-  expect keys_on_show(frame) == if @is_gathered() { "Enter u r n l q" } else { "←↑↓→ h u r n l q" }
+  first_keys = if @is_gathered() { "Enter u r n" } else { "←↑↓→ h u r n" }
+  has_b = @can_see_both() and "{first_keys} b l q".char_count() <= @window.0
+  expect keys_on_show(frame) == if has_b { "{first_keys} b l q" } else { "{first_keys} l q" }
 }
 
 fn keys_on_show(frame: Frame) -> Text {
@@ -948,7 +1008,7 @@ fn Model.check_too_small(self, frame: Frame) {
   lines = frame.text().lines().filter(line => not line.is_blank())
   expect lines.size == 4
   @check_line(lines[0], "Enlarge the window", ["enlarge", "window"])
-  if @is_asked {
+  if @asked == 'n' {
     @check_line(lines[1], "n again drops this maze", ["n again drops"])
   } else {
     @check_line(lines[1], "n tries a smaller maze", ["smaller maze"])
@@ -980,8 +1040,11 @@ table words_without_room(width: Int, height: Int) -> Str {
 fn Model.check_message(self, shown: Str, hints_to_finish: Int) {
   if @is_gathered() {
     @check_verdict(shown)
-  } else if @is_asked {
+  } else if @asked == 'n' {
     @check_line(shown, "Press n again to drop this maze, or just play on.", ["n again", "drop"])
+  } else if @asked == 'b' and @can_see_both() {
+    full = "Press b again to go back and lose your moves, or just play on."
+    @check_line(shown, full, ["b again", "back"])
   } else if @hint is some(way) {
     (hint, left) =
       ("{way.name} {picture.arrow_of(way)}", hints_to_finish.with_noun("move", "moves"))
@@ -1045,6 +1108,31 @@ test "the screen agrees with the model when each key is pressed in each state" {
   play_against_model(1, :usual, lead_in + [:resize(window), key, :resize(:usual)])
 }
 
+test "the screen agrees with the model when b is pressed in each state" {
+  lead_in: List<Action> = each(
+    [],
+    [:hint, :new_maze],
+    [:new_maze, :arrow(:right), :hint],
+    [:new_maze, :arrow(:right), :new_maze],
+    [:new_maze, :arrow(:right), :back],
+    [:new_maze, :follow_hints],
+    [:follow_hints, :enter],
+    [:follow_hints, :enter, :list, :arrow(:up), :enter],
+    [:new_maze, :arrow(:right), :back, :list, :enter],
+    [:resize(:smallest), :new_maze, :arrow(:right)],
+  )
+  window: Window = each(:usual, :smallest, :too_small)
+  play_against_model(1, :usual, lead_in + [:resize(window), :back, :resize(:usual), :back, :back])
+}
+
+test "the screen agrees with the model when each key is pressed at b's question" {
+  key: Action =
+    each(:arrow(:left), :undo, :restart, :hint, :new_maze, :enter, :list, :escape, :other_key)
+  window: Window = each(:usual, :smallest, :too_small)
+  asked: List<Action> = [:new_maze, :arrow(:right), :back]
+  play_against_model(1, :usual, asked + [:resize(window), key, :resize(:usual), :escape, :back])
+}
+
 test "the screen agrees with the model when each key is pressed in the list" {
   lead_in: List<Action> = each(
     [:follow_hints, :list],
@@ -1058,14 +1146,15 @@ test "the screen agrees with the model when each key is pressed in the list" {
 }
 
 test "no window too small for any maze offers one, or lets a key change the game" {
-  lead_in: Text = each("", right, "{right}h", "{right}n", "hh".repeat(10), "{right}l\r")
+  lead_in: Text =
+    each("", right, "{right}h", "{right}n", "hh".repeat(10), "{right}l\r", "n", "n{right}b")
   var player = Player.new(), never_shrunk = Player.new()
   before = player.press(lead_in)
   never_shrunk.press(lead_in)
   for width in 0..=28 {
     for height in 0..=(if width < 17 { 11 } else { 9 }) {
       player.session.resize((width, height))
-      player.press("n\r{right}hurnl")
+      player.press("n\r{right}hurnbl")
       check_no_room(player.look(0s))
     }
   }
@@ -1086,7 +1175,9 @@ test "the score, the message and the keys are true and complete at every width" 
     [],
     [:hint],
     [:arrow(:right), :new_maze],
+    [:new_maze, :arrow(:right), :back],
     [:follow_hints],
+    [:new_maze, :follow_hints],
     shortcut.moves.map(way => Action.arrow(way)),
     pacing + [:follow_hints],
     [:hint] + pacing + [:follow_hints],
