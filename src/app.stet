@@ -112,7 +112,10 @@ pub data Saved {
   moves: List<Direction>,
   is_hinted: Bool,
   rng: Rng,
+  left: SavedLeftMaze? = none,
 }
+
+pub data SavedLeftMaze { level: Level, ground: Maze, start: Robots, is_hinted: Bool }
 
 pub Saved is Bytes { is_saved = true }
 
@@ -125,19 +128,36 @@ pub fn App.saved(self) -> Saved {
     moves: @game.moves,
     is_hinted: @game.is_hinted,
     rng: @rng,
+    left: @left.map(left => SavedLeftMaze {
+      level: left.level,
+      ground: left.puzzle.gaps.maze,
+      start: left.puzzle.start,
+      is_hinted: left.is_hinted,
+    }),
   }
 }
 
 // Returns none for a game that this program can't have saved.
 pub fn App.resume(saved: Saved) -> App? {
-  if not saved.start.are_in(saved.ground) or saved.start.are_gathered() { return none }
-  game = Game.resume(try Puzzle.solved(saved.ground, saved.start), saved.moves, saved.is_hinted)
+  game = Game.resume(try solve_again(saved.ground, saved.start), saved.moves, saved.is_hinted)
   furthest = saved.progress.furthest
   if saved.level > furthest or (saved.level == furthest and game.robots.are_gathered()) {
     return none
   }
 
-  App { level: saved.level, game, progress: saved.progress, rng: saved.rng }
+  var left: LeftMaze? = none
+  if saved.left is some(kept) {
+    if kept.level > furthest { return none }
+    solved = try solve_again(kept.ground, kept.start)
+    left = LeftMaze { level: kept.level, puzzle: solved, is_hinted: kept.is_hinted }
+  }
+
+  App { level: saved.level, game, progress: saved.progress, left, rng: saved.rng }
+}
+
+fn solve_again(ground: Maze, start: Robots) -> Puzzle? {
+  if not start.are_in(ground) or start.are_gathered() { return none }
+  Puzzle.solved(ground, start)
 }
 
 // Whatever game is saved, it opens again, and all is as it was but for what was on show.

@@ -98,6 +98,6 @@ test "practice reads and writes no file" {
   run_as_written()
   Fs.files["/home/ann/.local/state/gather/game"] = copy "hello".bytes
   Env.arguments = each(["--seed", "1"], ["--level", "2"])
-  Stdin.after(1s, "{the_ten}rh{the_nine}lq")
+  Stdin.after(1s, "{the_ten}rh{the_nine}nblq")
   expect main() == 0 and Fs.changes_tried == 0 and Disk.open.calls.is_empty()
 }

@@ -1,3 +1,4 @@
+import ./app { SavedLeftMaze }
 import ./game { Finish }
 import ./helpers { at, robots_on }
 import ./levels { Room }
@@ -5,7 +6,17 @@ import ./maze { Direction, Maze }
 
 const room = Room { columns: 5, rows: 3 }
 
-type Step = go(Direction) | undo | restart | hint | new_maze | finish | next_level | first_level
+type Step =
+  | go(Direction)
+  | undo
+  | restart
+  | hint
+  | new_maze
+  | back
+  | finish
+  | next_level
+  | first_level
+
 type Steps = List<Step> where it.size <= 12
 
 fn play(edit state: App, step: Step) {
@@ -15,6 +26,9 @@ fn play(edit state: App, step: Step) {
     :restart => state.restart()
     :hint => state.ask_for_hint(0s)
     :new_maze => for _ in 0..2 { state.ask_for_new_maze(room) }
+    :back => for _ in 0..(if state.game.is_under_way() { 2 } else { 1 }) {
+      state.ask_to_go_back(room)
+    }
     :finish => while state.game.hint() is some(way) { state.move(way, 0s) }
     :next_level => state.next_level(room)
     :first_level => {
@@ -39,7 +53,7 @@ test "a game that's saved and opened after every step goes on like one that neve
   steps: Steps,
 ) {
   var kept = App.new(seed, 1, room), reopened = copy kept
-  for step in steps + [:next_level, :restart] {
+  for step in steps + [:next_level, :restart, :back] {
     // A hint on show isn't saved, and a second h would play it.
     if step is :hint and kept.hint is not none { continue }
     play(edit kept, step)
@@ -58,7 +72,12 @@ fn well_played() -> App {
 
 test "a hint, a question or the list on show isn't saved" {
   var state = well_played()
-  if each(true, false) { state.ask_for_hint(0s) } else { state.ask_for_new_maze(room) }
+  match each(0..3) {
+    0 => state.ask_for_hint(0s)
+    1 => state.ask_for_new_maze(room)
+    else => state.ask_to_go_back(room)
+  }
+
   state.open_list(room)
   expect encode(state) == encode(well_played())
 }
@@ -84,12 +103,17 @@ fn problem_with(contents: [u8]) -> Problem? {
 
 test "a game that can't have been played is refused, even with the right checksum" {
   fair = well_played().saved()
+  left = fair.left else panic("level 1 was left")
   forged = each(
     Saved { ..fair, level: 3 },
     Saved { ..fair, ground: Maze.new(5, 3) },
     Saved { ..fair, start: robots_on([at(0, 0), at(5, 0)]) },
     Saved { ..fair, level: 1, start: robots_on([at(0, 0)]) },
     Saved { ..fair, moves: well_played().game.puzzle.solution },
+    Saved { ..fair, left: SavedLeftMaze { ..left, level: 3 } },
+    Saved { ..fair, left: SavedLeftMaze { ..left, ground: Maze.new(5, 3) } },
+    Saved { ..fair, left: SavedLeftMaze { ..left, start: robots_on([at(0, 0), at(5, 0)]) } },
+    Saved { ..fair, left: SavedLeftMaze { ..left, start: robots_on([at(0, 0)]) } },
   )
   var contents = concat([heading, bytes.encode(forged)])
   contents.put_le32(crc.crc32(0, contents))
@@ -103,6 +127,6 @@ const first_format: [u8] = embed "fixtures/first_format.game"
 test "a game from the first version that saved is still the same game" {
   state = decode(first_format)
   expect (state.level, state.game.puzzle.count_to_beat()) == (2, 14)
-  expect state.game.moves == [:left] and state.game.is_hinted
+  expect state.game.moves == [:left] and state.game.is_hinted and state.left is none
   expect state.progress.best.get(1) == Finish { stars: 3, moves: 9, to_beat: 10 }
 }

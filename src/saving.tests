@@ -92,6 +92,53 @@ test "quitting doesn't clear a hint's cost" {
   })
 }
 
+test "the maze that I left is kept with my game" {
+  on_a_machine(() => {
+    first = start("--save F --level 14 --seed 1")
+    at_start = frame_of(first).runs()
+    press(first, "n")
+    quit(first)
+
+    second = start("--save F")
+    expect press(second, "").contains("To beat 137") and press(second, "b").contains("To beat 139")
+    expect frame_of(second).runs()[..23] == at_start[..23]
+    quit(second)
+
+    third = start("--save F")
+    for (key, to_beat) in [("", 139), ("b", 137), ("n", 131)] {
+      expect press(third, key).contains("Level 14   Moves 0   To beat {to_beat}")
+    }
+  })
+}
+
+test "the maze that I left keeps its level and its hint's cost, even after a kill" {
+  on_a_machine(() => {
+    first = start("--save F --seed 1")
+    press(first, "h{the_nine}\r")
+    first.signal(:kill)
+    expect first.wait_for_exit(1s) == 137
+
+    second = start("--save F")
+    expect press(second, "b").contains("Level 1   Moves 0   To beat 10   Stacks 12   Hinted")
+    expect press(second, the_nine).contains("You beat the count by 1! ★☆☆")
+  })
+}
+
+// The last version without b wrote this, after `--level 14 --seed 1` and L U R D L.
+const before_going_back: [u8] = embed "fixtures/before_going_back.game"
+
+test "a game that was saved before there was b opens, with no maze to go back to" {
+  on_a_machine(() => {
+    write_file("F", before_going_back)
+    game = start("--save F")
+    opened = press(game, "")
+    expect opened.contains("Moves 5   To beat 139") and not opened.contains("b back")
+    expect press(game, "b") == opened
+    expect press(game, "nn").contains("To beat 137")
+    expect press(game, "b").contains("Moves 0   To beat 139")
+  })
+}
+
 test "Ctrl-C, a signal and the end of the input lose nothing" {
   on_a_machine(() => {
     first = start("--save F --seed 1")
