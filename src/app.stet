@@ -36,11 +36,13 @@ pub type App {
 }
   // No maze is finished before it's played.
   claim not @game.puzzle.start.are_gathered()
+  claim if @left is some(left) { not left.puzzle.start.are_gathered() }
 
   // The current level is open, and a finish has always unlocked the next.
   claim @level <= @progress.furthest
   claim not @game.robots.are_gathered() or @level < @progress.furthest
   claim if @list is some(open) { open.selected <= @progress.furthest }
+  claim if @left is some(left) { left.level <= @progress.furthest }
 
   // Whatever the player does, no result gets worse.
   claim every method { @progress.keeps(old @progress) }
@@ -51,6 +53,15 @@ pub type App {
       @progress.best.get(level) == (old @progress).best.get(level)
         or (level == @level and @progress.best.get(level) == @game.finish())
     }
+  }
+
+  // No one action loses my maze or its hint's cost. I'm still in it, or it's the one that I left.
+  claim every method {
+    @has_left(old self)
+      or (@level == old @level
+        and identical(@game.puzzle, old @game.puzzle)
+        and (@game.is_hinted or not old @game.is_hinted)
+        and identical(@left, old @left))
   }
 
   // A hint is never left over from another position.
@@ -71,12 +82,22 @@ pub type App {
   }
 
 // It's still the same puzzle at the same level, and these are the moves that count. It's hinted
-// exactly if it was before, or a hint is on show.
+// exactly if it was before, or a hint is on show. The maze that I left and those to come are kept.
 spec fn App.continues(self, before: App, moves: [Direction]) -> Bool {
   @level == before.level
     and identical(@game.puzzle, before.game.puzzle)
     and @game.moves == moves
     and @game.is_hinted == (before.game.is_hinted or @hint is not none)
+    and identical(@left, before.left)
+    and identical(@rng, before.rng)
+}
+
+// The maze to go back to is the one that was being played.
+spec fn App.has_left(self, before: App) -> Bool {
+  @left is some(left)
+    and left.level == before.level
+    and identical(left.puzzle, before.game.puzzle)
+    and left.is_hinted == before.game.is_hinted
 }
 
 // A puzzle has just begun at this level.
@@ -95,7 +116,7 @@ spec fn App.differs_only_in_list(self, before: App) -> Bool {
 }
 
 pub fn App.new(seed: u64, level: Level, room: Room) -> App {
-  claim result.begins(level, room) and result.has_no_prompt()
+  claim result.begins(level, room) and result.has_no_prompt() and result.left is none
   claim result.progress.furthest == level and result.progress.best.is_empty()
 
   var rng = random.new(seed)
@@ -161,13 +182,14 @@ fn solve_again(ground: Maze, start: Robots) -> Puzzle? {
 }
 
 // Whatever game is saved, it opens again, and all is as it was but for what was on show.
-pub proof fn coming_back_changes_nothing(left: App) {
-  claim if App.resume(left.saved()) returns opened {
+pub proof fn coming_back_changes_nothing(before: App) {
+  claim if App.resume(before.saved()) returns opened {
     opened is some(back)
-      and back.level == left.level
-      and identical(back.game, left.game)
-      and identical(back.progress, left.progress)
-      and identical(back.rng, left.rng)
+      and back.level == before.level
+      and identical(back.game, before.game)
+      and identical(back.progress, before.progress)
+      and identical(back.left, before.left)
+      and identical(back.rng, before.rng)
       and back.has_no_prompt()
       and back.list is none
   }
@@ -231,7 +253,7 @@ pub fn App.ask_for_hint(edit self, now: Duration) {
 
 pub fn App.next_level(edit self, room: Room) {
   claim if room.holds_a_maze() and (old @game.robots).are_gathered() {
-    @begins(old @level + 1, room) and @has_no_prompt()
+    @begins(old @level + 1, room) and @has_left(old self) and @has_no_prompt()
   } else {
     identical(self, old self)
   }
@@ -248,7 +270,7 @@ pub fn App.ask_for_new_maze(edit self, room: Room) {
   } else if has_work_to_lose and old @question != :new_maze {
     @continues(old self, old @game.moves) and @question == :new_maze and @hint is none
   } else {
-    @begins(old @level, room) and @has_no_prompt()
+    @begins(old @level, room) and @has_left(old self) and @has_no_prompt()
   }
 
   if not room.holds_a_maze() { return }
@@ -260,6 +282,12 @@ pub fn App.ask_for_new_maze(edit self, room: Room) {
 }
 
 pub fn App.can_go_back(self, room: Room) -> Bool {
+  claim result
+    == (@left is some(kept)
+      and @list is none
+      and room.columns >= max(4, max(@game.puzzle.gaps.maze.columns, kept.puzzle.gaps.maze.columns))
+      and room.rows >= max(3, max(@game.puzzle.gaps.maze.rows, kept.puzzle.gaps.maze.rows)))
+
   left = @left else return false
   @list is none
     and room.holds_a_maze()
@@ -269,6 +297,25 @@ pub fn App.can_go_back(self, room: Room) -> Bool {
 
 // As with a new maze, one that's under way is only left at the second request.
 pub fn App.ask_to_go_back(edit self, room: Room) {
+  spec has_work_to_lose = old @game.moves.size > 0 and not (old @game.robots).are_gathered()
+  claim if not (old self).can_go_back(room) {
+    identical(self, old self)
+  } else if has_work_to_lose and old @question != :go_back {
+    @continues(old self, old @game.moves) and @question == :go_back and @hint is none
+  } else {
+    old @left is some(wanted)
+      and @level == wanted.level
+      and identical(@game.puzzle, wanted.puzzle)
+      and @game.is_hinted == wanted.is_hinted
+      and @game.moves.is_empty()
+      and @game.robots == wanted.puzzle.start
+      and @has_left(old self)
+      and @has_no_prompt()
+  }
+
+  // Going back deals no maze, and earns nothing.
+  claim identical(@rng, old @rng) and identical(@progress, old @progress)
+
   if not @can_go_back(room) { return }
   if @game.is_under_way() and @question != :go_back {
     (@hint, @question) = (none, :go_back)
@@ -311,7 +358,7 @@ pub fn App.ask_for_selected_level(edit self, room: Room) {
     if has_work_to_lose and not was.is_confirming {
       @differs_only_in_list(old self) and @list == LevelList { ..was, is_confirming: true }
     } else {
-      @begins(was.selected, room) and @has_no_prompt() and @list is none
+      @begins(was.selected, room) and @has_left(old self) and @has_no_prompt() and @list is none
     }
   } else {
     identical(self, old self)
@@ -330,6 +377,9 @@ pub fn App.ask_for_selected_level(edit self, room: Room) {
 fn App.begin(edit self, level: Level, room: Room) {
   proved require room.holds_a_maze() and level <= @progress.furthest
 
+  claim @begins(level, room) and @has_left(old self) and @has_no_prompt()
+  claim identical(@progress, old @progress) and @list == old @list
+
   // Nobody gives up their maze for one that they can't see.
   claim @game.puzzle.gaps.maze.columns <= room.columns and @game.puzzle.gaps.maze.rows <= room.rows
 
@@ -338,6 +388,9 @@ fn App.begin(edit self, level: Level, room: Room) {
 
 // Every change of maze comes through here, so the one that's left is always remembered.
 fn App.switch_to(edit self, level: Level, take next: Game) {
+  proved require level <= @progress.furthest
+  proved require not next.puzzle.start.are_gathered() and next.moves.is_empty()
+
   @clear_prompts()
   @motion = none
   @left = LeftMaze { level: @level, puzzle: @game.puzzle, is_hinted: @game.is_hinted }
