@@ -15,6 +15,7 @@ twelve together on one square. Robots that meet merge into a stack, which shows 
 | r | Restart this maze |
 | h | Show a hint. Press it again to play that move |
 | n | Get another maze of this level |
+| b | Go back to the start of the maze that you last left |
 | Enter | Go to the next level, once the robots are gathered |
 | l | Open the list of levels. There, up and down select, Enter plays, and l or Escape closes |
 | q | Quit |
@@ -27,7 +28,8 @@ It needs a UTF-8 terminal, and is best at 80 by 24 or larger. A smaller window g
 so the levels may stop getting harder in a window under 80 by 24.
 
 A finish earns ★★★ for beating the count, ★★☆ for matching it and ★☆☆ for going over. Once a hint
-has been shown on a maze, it earns ★☆☆. The list has each level's best result, and your total.
+has been shown on a maze, it earns ★☆☆, even if you leave it and go back. The list has each level's
+best result, and your total.
 
 Your game is saved as you play, in `gather/game` under XDG_STATE_HOME, or else under ~/.local/state.
 With `--save FILE`, `--level` and `--seed` say how a new game begins, and are refused with exit 2 if
@@ -60,7 +62,12 @@ Each proof is about calls that return, and stops short of the keyboard and the s
   of the last counted move.
 - **Stars.** A finish has three stars exactly if it's unhinted and under the count, and two exactly
   if it's unhinted and matches it. A maze is hinted from the moment that a hint is on show, and
-  stays so until a new maze is drawn. By chance, that may have the same walls (see NOTES.md).
+  stays so, even if you leave it and go back. A freshly dealt maze isn't, whatever its walls.
+- **Going back.** Any action that replaces your maze keeps it as the one that you left, and no other
+  action changes that one. Going back gives its walls, start, count, level and hinted mark, with 0
+  moves, and changes neither your results nor the mazes to come. It asks first if a maze is under
+  way, and a new maze's question isn't an answer to that, nor the other way round. It does nothing
+  exactly if you've left no maze, the list is open, or the room is too small for either maze.
 - **Results.** No action makes a level's best result worse or closes a level. A result only changes
   to the finish that's on the board, at the level being played. The finishing move records it by the
   rule for the better one, and unlocks the next level.
@@ -68,12 +75,12 @@ Each proof is about calls that return, and stops short of the keyboard and the s
   open level, and among the rows that are chosen for the screen. Choosing it begins that level, but
   asks first if a maze is under way.
 - **Coming back.** What's taken from a game to be saved is always accepted again, and gives the same
-  level, maze, count, robots, moves, hinted mark, results and mazes to come. Turning that into bytes
-  and keeping them in a file is only tested.
+  level, maze, count, robots, moves, hinted mark, results, maze to go back to and mazes to come.
+  Turning that into bytes and keeping them in a file is only tested.
 - **A window too small for any maze.** A window has room for a maze exactly if it's at least 17 by
-  10. Without that room, asking for a new maze, the next level, the list or a level in it changes
-  nothing at all, not even the mazes to come. A maze is only ever replaced by one that fits the
-  room.
+  10. Without that room, asking for a new maze, the next level, the list, a level in it or the maze
+  that you left changes nothing at all, not even the mazes to come. A maze is only ever replaced by
+  one that fits the room.
 - **Walls.** At every size of square, the character that's chosen for a side is a wall exactly if a
   robot can't step that way, and the inside is left clear. A new maze fits the room that it was
   made for, if that's at least 4 by 3 squares, and its layout stays inside the space it's given.
@@ -83,7 +90,7 @@ Each proof is about calls that return, and stops short of the keyboard and the s
 - Each maze's table of distances is checked for a move that brings any two robots closer. The search
   that fills the table isn't proved. A maze that failed the check would cause a panic, and wouldn't
   be offered.
-- A saved game's checksum is checked as it's opened, and its maze is solved again.
+- A saved game's checksum is checked as it's opened, and its mazes are solved again.
 - Indexes and arithmetic keep a guard wherever the compiler can't show that they're safe. Only
   finding a hint is proved never to panic.
 
@@ -96,7 +103,7 @@ Each proof is about calls that return, and stops short of the keyboard and the s
   of many sizes, and compare them with a model after each key. The model takes the hint, the number
   of hints to go and the count to beat from the program.
 - That a window of any width from 17 columns shows the score, the message and every key, and no
-  wrong number.
+  wrong number. b is only shown when it works, and at 17 columns only after a finish.
 - That no key changes the game in a window under 17 by 10, and that the screen there only asks for
   a larger window, says how to quit, and says "Not saved" if that's so.
 - That the words, walls and robots stand out from their background with 16 colors, 256 or millions.
@@ -106,6 +113,7 @@ Each proof is about calls that return, and stops short of the keyboard and the s
   colors, some robots share one.
 - That a sliding stack keeps to its path, and that one which a wall holds stays still.
 - That a game's bytes read back, and that a file that's cut short or has a byte changed is refused.
+  A game that was saved before there was b still opens.
 - Saving: the options, the file's place, that only one game has the file, "Not saved" and the exit
   codes. On a simulated disk, a crash, a power cut or a failure at any step leaves a game that
   opens.
