@@ -81,6 +81,8 @@ pub fn Robots.stacks(self) -> List<Stack> {
   for leader, square in @squares {
     // The stacks so far are on just the squares of the robots so far.
     invariant every stack in stacks { @squares[..leader].has(stack.square) }
+
+    // None of those squares is left without a stack.
     invariant every done in @squares[..leader] {
       any stack in stacks { stack.square == done }
     }
