@@ -38,7 +38,9 @@ not a saved game or in use is left alone, and the program exits with 1. If savin
 on, and see "Not saved" until it works. Quitting then says why, and exits with 1.
 
 ## What's proved
-Each proof is about calls that return, and stops short of the keyboard and the screen.
+These rules are proved of the game itself. The proofs don't rule out a crash, and the keys, the
+screen and the saved file are only tested. So is working out how large a maze your window can show,
+which the rules below take as given.
 - **Moves.** Each robot steps one square, or stays if a wall is in its way, wherever the others
   are. A wall blocks both ways, nobody leaves the maze, and no move splits a stack.
 - **Stacks.** The robots start on twelve different squares. Each square in use has one stack, whose
@@ -55,36 +57,39 @@ Each proof is about calls that return, and stops short of the keyboard and the s
   it moves a robot before the finish. A puzzle is finished exactly when those moves gather the
   robots. The count is beaten exactly when they're fewer than the solution's, and matched exactly
   when they're as many.
-- **The actions that the keys call.** Undo drops the last move, and restart drops them all. Asking
-  for a hint moves nobody, and asking again plays it. None of those changes the puzzle or the level.
-  Asking for the next level only works after a finish. Asking for a new maze only drops one that's
-  under way at a second request, with no move, undo, restart or hint in between. A slide is always
-  of the last counted move.
+- **Your actions.** Undo drops the last move, and restart drops them all. Asking for a hint moves
+  nobody, and asking again plays it. None of those changes the puzzle or the level. Asking for the
+  next level only works after a finish. If your maze is under way, you have to ask twice for a new
+  one, with no move, undo, restart or hint in between. The move that's animated is always the last
+  one that counted.
 - **Stars.** A finish has three stars exactly if it's unhinted and under the count, and two exactly
   if it's unhinted and matches it. A maze is hinted from the moment that a hint is on show, and
   stays so, even if you leave it and go back. A freshly dealt maze isn't, whatever its walls.
-- **Going back.** Any action that replaces your maze keeps it as the one that you left, and no other
-  action changes that one. Going back gives its walls, start, count, level and hinted mark, with 0
-  moves, and changes neither your results nor the mazes to come. It asks first if a maze is under
-  way, and a new maze's question isn't an answer to that, nor the other way round. It does nothing
-  exactly if you've left no maze, the list is open, or the room is too small for either maze.
-- **Results.** No action makes a level's best result worse or closes a level. A result only changes
-  to the finish that's on the board, at the level being played. The finishing move records it by the
-  rule for the better one, and unlocks the next level.
-- **The list.** Opening it, selecting and closing it change nothing else. The selection is always an
-  open level, and among the rows that are chosen for the screen. Choosing it begins that level, but
-  asks first if a maze is under way.
-- **Coming back.** What's taken from a game to be saved is always accepted again, and gives the same
-  level, maze, count, robots, moves, hinted mark, results, maze to go back to and mazes to come.
-  Turning that into bytes and keeping them in a file is only tested.
-- **A window too small for any maze.** A window has room for a maze exactly if it's at least 17 by
-  10. Without that room, asking for a new maze, the next level, the list, a level in it or the maze
-  that you left changes nothing at all, not even the mazes to come. A maze is only ever replaced by
-  one that fits the room.
+- **Going back.** Whenever your maze is replaced, it becomes the one to go back to, and nothing else
+  changes which that is. Going back gives its walls, start, count, level and hinted mark, with 0
+  moves, and changes neither your results nor the mazes to come. If your maze is under way, you have
+  to ask twice, and asking for a new maze doesn't count as asking to go back, nor the other way
+  round. It does nothing exactly if you've left no maze, the list is open, or the window is too
+  small for either maze.
+- **Results.** No action makes a level's best result worse or locks a level again. A result only
+  changes to the finish that's on the board, at the level being played. A finish unlocks the next
+  level, and the better result is kept: more stars, then the larger count minus moves, then the
+  earlier one.
+- **The list.** Opening it, selecting and closing it change nothing else. The selected level is
+  always unlocked, and the list scrolls to include it. Choosing it begins that level, but a maze
+  that's under way is only dropped while the list is asking whether to. That up and down move the
+  selection, and that other keys cancel the question, is only tested.
+- **Saved games.** What's saved of a game is always enough to open it again, with the same level,
+  maze, count, robots, moves, hinted mark, results, maze to go back to and mazes to come. That it
+  reaches the file, and is read back unchanged, is only tested.
+- **Small windows.** A window has room for a maze exactly if it's at least 17 by 10. In a smaller
+  one, asking for a new maze, the next level, the list, a level in it or the maze that you left
+  changes nothing at all, not even the mazes to come. That moves, undo, restart and hints are
+  ignored there is only tested. A maze is only ever replaced by one that fits the window.
 - **Walls.** At every size of square, the character that's chosen for a side is a wall exactly if a
-  robot can't step that way, and the inside is left clear. A new maze fits the room that it was
-  made for, if that's at least 4 by 3 squares, and its layout stays inside the space it's given.
-  The layout fills that space across or down, as nearly as whole characters allow.
+  robot can't step that way, and the inside is left clear. A new maze fits the window that it was
+  made for, if any maze can. It stays inside its part of the screen, and fills that across or down,
+  as nearly as whole characters allow.
 
 ## What's checked as it runs
 - Each maze's table of distances is checked for a move that brings any two robots closer. The search
