@@ -46,3 +46,48 @@ These break no rule, but could hurt a player.
   `XDG_STATE_HOME=rel`, starting from another folder begins a new game without a word.
 - **Do robots need a mark besides their color?** At level 14 in 80 by 24 they all look alike, and
   have six colors among them with `TERM=xterm`. With 256 colors, all twelve differed.
+
+## 2027-01-06, at ec2c08a
+I looked where the review above didn't, and found two small bugs: one in sharing a read-only save,
+and one in Backspace. I found none in moves, hints or the drawing.
+
+### What I tried
+All of it was on the built program, on a pseudo-terminal or in tmux.
+- Read-only and unreadable saves and folders, with the program giving up root's right to ignore
+  their modes. Hard, dangling and looping links, names of up to 256 bytes, and the save's folder
+  removed, moved or made during play.
+- Faults on a real disk, injected by strace: a full disk, failed locks, syncs and renames, slow
+  syncs, and kills at a save's write, sync and rename. The game always opened afterward, and its
+  next save cleared away any half-written file.
+- Keys as other terminals send them, Alt, Caps Lock, pastes, mouse reports, a terminal's replies,
+  split sequences and bad UTF-8. Odd options, odd or missing TERM, NO_COLOR, closed and piped
+  streams, and `&`, `bg` and `fg` in a shell.
+- Levels 1 to 15 in five windows, from 17 by 10 to 160 by 50 and 201 by 11, by random moves and then
+  about 3,000 hints in all. After each move, the stacks on the screen were where the walls on the
+  screen said they should be, and no hint led back to an earlier position.
+
+### Bugs
+1. **A second game can open my save while I play, if it's read-only, and can then take it from me.**
+   - Input: start with `--save F --seed 1`, play left and down, and quit. Run `chmod 444 F`. Without
+     root's rights, start `--save F`, and then `--save F` in another terminal.
+   - Right answer: the second exits with 1, and says that F is in use, as README.md says. NOTES.md
+     lets a read-only file open, but its rule 13 makes no exception for one that's in use.
+   - What it did: both opened. I then ran `chmod 644 F`, played up in the second and quit it, and it
+     saved over F while the first still ran. In the first, L D L L L L D earned ★★★, but it showed
+     "Not saved", and quit with `another program has changed it`. The next start had 0 stars.
+2. **Backspace doesn't undo on a terminal where that key sends Ctrl-H.**
+   - Input: with `TERM=vt100` and the terminal's erase character set to `^H`, start with `--seed 1`,
+     play left, and press Backspace, which there is the byte 8.
+   - Right answer: 0 moves. README.md says that Backspace undoes a move, and both terminfo and the
+     terminal's settings say that this byte is Backspace.
+   - What it did: nothing, so there was still 1 move. `u` works, and so does the byte 127.
+
+### For the owner to decide
+- **Should "Not saved" show when saving is slow,** and not only when it fails? Rule 11 doesn't hold
+  on a very slow disk. With each sync taking 3 s, I played the last seven of the nine moves that win
+  `--seed 1`, saw ★★★ with no warning, and sent SIGHUP, as closing the terminal does. The game came
+  back with 3 moves. With 0.4 s, a kill 1.1 s after the finish lost the finishing move. `q` lost
+  nothing at either speed.
+- **Should a hard link to my save stay the same game?** After `ln F H`, `--save H` is refused as in
+  use only until the game in F makes a move. From then on H is a separate, older game, without a
+  word. That suits a backup, but not a second name.
