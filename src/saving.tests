@@ -1,4 +1,5 @@
 // These tests run the real main as processes that share a simulated machine and its disk.
+import unix
 import extra/tui
 import server/scenarios { HostProcess, main_host, read_file_bytes, start_command, wait, write_file }
 import ./helpers { the_eleven, the_nine, the_ten, typed }
@@ -287,5 +288,52 @@ test "whatever crashes or fails as I play, the file opens at a move that I made"
 
     screen = press(start("--save F"), "")
     expect screen.contains("Moves 1   To beat 10") or screen.contains("Moves 2   To beat 10")
+  })
+}
+
+// Leaves a game in F with 2 moves, which `the_seven` finish with three stars.
+fn save_two_moves() {
+  game = start("--save F --seed 1")
+  press(game, typed("LD"))
+  quit(game)
+}
+
+const the_seven: Text = typed("LDLLLLD")
+
+test "on a slow disk I see Not saved, and a hangup or SIGTERM waits for my win to be saved" {
+  (signal, exit_code) = each((unix.SignalKind.hup, 129), (:term, 143))
+  on_a_machine(() => {
+    save_two_moves()
+    main_host().set_disk_fault(:slow(3s))
+    game = start("--save F")
+    game.type_text(the_seven)
+    wait(3s)
+    screen = frame_of(game).text()
+    game.signal(signal)
+    expect game.wait_for_exit(30s) == exit_code
+    expect not game.terminal_output().contains("gather:")
+
+    again = start("--save F")
+    expect press(again, "").contains("Moves 9 ") and press(again, "l").contains("★★★  9/10")
+    expect screen.contains("★★★") and screen.contains("Not saved")
+  })
+}
+
+test "Not saved comes and goes by itself on a slow disk, and a slow save is no error at quitting" {
+  is_slow = each(true, false)
+  on_a_machine(() => {
+    save_two_moves()
+    if is_slow { main_host().set_disk_fault(:slow(3s)) }
+    game = start("--save F")
+    game.type_text(typed("L"))
+    wait(2s)
+    expect frame_of(game).text().contains("Not saved") == is_slow
+    wait(8s)
+    expect not frame_of(game).text().contains("Not saved")
+
+    game.type_text(typed("Dq"))
+    expect game.wait_for_exit(30s) == 0 and not game.terminal_output().contains("gather:")
+    expect is_slow or not game.terminal_output().contains("saved")
+    expect press(start("--save F"), "").contains("Moves 4 ")
   })
 }
