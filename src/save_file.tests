@@ -106,3 +106,17 @@ test "a power cut at any step leaves the game from before the save or after it" 
   found = moves_in("game")
   expect found == 2 or (not was_saved and found == (if had_game { 1 } else { none }))
 }
+
+test "however a save fails, it doesn't blame another game when there's none" {
+  var file = if each(true, false) { saved_at("game", 1) } else { SaveFile.new("game") }
+  reason = each(system.FsError.busy, :exists, :full, :other)
+  match each(0..5) {
+    0 => Disk.write_at.answer_next(:failed(reason))
+    1 => Disk.sync_yielding.answer_next(:failed(reason))
+    2 => Disk.sync_yielding.answer_next(:timed_out)
+    3 => Disk.publish.answer_next(:failed(reason))
+    else => Disk.open_to_change.answer_next(:failed(reason))
+  }
+
+  expect not refusal(() => file.save(game_after(2))).contains("another game")
+}

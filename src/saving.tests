@@ -4,6 +4,7 @@ import extra/tui
 import server/scenarios { HostProcess, main_host, read_file_bytes, start_command, wait, write_file }
 import ./helpers { the_eleven, the_nine, the_ten, typed }
 import ./main
+import ./save_format
 
 with scenarios
 
@@ -335,5 +336,133 @@ test "Not saved comes and goes by itself on a slow disk, and a slow save is no e
     expect game.wait_for_exit(30s) == 0 and not game.terminal_output().contains("gather:")
     expect is_slow or not game.terminal_output().contains("saved")
     expect press(start("--save F"), "").contains("Moves 4 ")
+  })
+}
+
+type SyncMs = Int where 0 <= it <= 7000
+type Tenths = Int where 1 <= it <= 25
+data Step { is_undo: Bool, pause: Tenths }
+type Steps = List<Step> where it.size <= 6
+type Stop = quit | ctrl_c | hangup | sigterm | quit_then_hangup
+
+// Follows a running game's screen and its file, F. `counts` has the moves that the game has had at
+// each tenth of a second.
+type Watcher { game: HostProcess, screen: tui.Pane, bytes_seen: Size = 0, counts: List<Int> }
+
+fn Watcher.shows_warning(edit self) -> Bool {
+  output = @game.terminal_output()
+  _ = @screen.push(output.bytes[@bytes_seen..])
+  @bytes_seen = output.size
+  @screen.frame(0).text().contains("Not saved")
+}
+
+// Lets a tenth of a second pass. Unless I'm warned, a kill would then cost at most the last second.
+fn Watcher.watch(edit self, moves: Int) {
+  wait(100ms)
+  @counts.push(moves)
+  if not @shows_warning() { expect @counts.last_items(11).has(moves_in_file()) }
+}
+
+fn moves_in_file() -> Int {
+  state = save_format.decode(read_file_bytes("F") else []) catch _ { panic("it doesn't open") }
+  state.game.moves.size
+}
+
+// Returns the exit code that's due.
+fn stop_by(game: HostProcess, stop: Stop) -> Int {
+  match stop {
+    :quit => game.type_text("q")
+    :ctrl_c => game.type_text("\x03")
+    :hangup => game.signal(:hup)
+    :sigterm => game.signal(:term)
+    :quit_then_hangup => {
+      game.type_text("q")
+      if game.wait_for_exit(1ms) is not none { return 0 }
+      game.signal(:hup)
+    }
+  }
+
+  match stop {
+    :quit => 0
+    :ctrl_c => 130
+    :hangup | :quit_then_hangup => 129
+    :sigterm => 143
+  }
+}
+
+fn play_watched(sync_time: Duration, steps: [Step], stop: Stop) {
+  on_a_machine(() => {
+    save_two_moves()
+    main_host().set_disk_fault(:slow(sync_time))
+    game = start("--save F")
+    var watcher = Watcher { game, screen: tui.Pane.new(80, 24, 0), counts: [2] }, moves = 2
+    for step in steps {
+      game.type_text(
+        if step.is_undo {
+          "u"
+        } else {
+          typed(if moves % 2 == 0 { "R" } else { "L" })
+        }
+      )
+      moves = if step.is_undo { max(moves - 1, 0) } else { moves + 1 }
+      for _ in 0..step.pause {
+        watcher.watch(moves)
+
+        // A change waits for at most two saves, of two syncs each.
+        if sync_time * 4 < 900ms { expect not watcher.shows_warning() }
+      }
+    }
+
+    exit_code = stop_by(game, stop)
+    for _ in 0..300 {
+      if game.exit_code() is none { watcher.watch(moves) }
+    }
+
+    expect game.exit_code() == exit_code and moves_in_file() == moves
+    expect not game.terminal_output().contains("gather:")
+  })
+}
+
+test "however slow the disk, I'm warned of what a kill would cost, and stopping loses nothing" (
+  sync_ms: SyncMs,
+  steps: Steps,
+  stop: Stop,
+) {
+  set_time_limit(120s)
+  play_watched(Duration.from_ms(sync_ms), steps, stop)
+}
+
+test "steady play isn't called unsaved while the disk keeps up, and is when it doesn't" {
+  steps = List.filled_by(12, made => Step { is_undo: made % 3 == 2, pause: 2 })
+  play_watched(each(200ms, 400ms, 3s), steps, each(Stop.all))
+}
+
+test "a new game on a slow disk can be played at once, and says Not saved until it is" {
+  on_a_machine(() => {
+    main_host().set_disk_fault(:slow(3s))
+    game = start(each("--save F", "HOME=/home/ann"))
+    wait(1s)
+    expect frame_of(game).text().contains("Not saved")
+    game.type_text("hh")
+    wait(1s)
+    expect frame_of(game).text().contains("Moves 1 ")
+    wait(60s)
+    expect not frame_of(game).text().contains("Not saved")
+    quit(game)
+  })
+}
+
+test "a signal waits 30 seconds for the last save, and q as long as it takes" {
+  on_a_machine(() => {
+    save_two_moves()
+    main_host().set_disk_fault(:slow(40s))
+    game = start("--save F")
+    press(game, typed("L"))
+    stop = each(Stop.quit, :hangup, :sigterm)
+    exit_code = stop_by(game, stop)
+    expect game.wait_for_exit(29s) is none
+    expect game.wait_for_exit(if stop is :quit { 60s } else { 2s }) == exit_code
+    expect moves_in_file() == if stop is :quit { 3 } else { 2 }
+    expect not game.terminal_output().contains("another game")
   })
 }

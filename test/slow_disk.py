@@ -1,0 +1,40 @@
+#!/usr/bin/env python3
+# Stops the built program while a real disk is behind. strace makes each sync take 3 s.
+import os, shutil, signal, subprocess, sys
+from playing import PATIENCE, Game, expect_saved
+
+strace = shutil.which("strace")
+slowly = [strace, "-Df", "-o", "/dev/null", "-e", "inject=fsync,fdatasync:delay_enter=3s"]
+if strace is None or subprocess.run([*slowly, "true"], capture_output=True).stderr:
+    with open(os.environ["SKIP_FILE"], "w") as reason:
+        reason.write("strace doesn't work here")
+    sys.exit()
+
+
+def save_two_moves(path):
+    with Game("--save", path, "--seed", "1") as game:
+        game.wait_for("Moves 0")
+        game.press("LDq")
+        assert game.exit_code() == 0
+
+
+save_two_moves("closed")
+with Game("--save", "closed", under=slowly) as game:
+    game.wait_for("Moves 2 ")
+    game.press("L")
+    game.wait_for("Moves 3 ")
+    game.press("DLLLLD")
+    game.wait_for("★★★")
+    game.wait_for("Not saved")
+    game.close_terminal()
+    assert game.process.wait(PATIENCE) == -signal.SIGHUP
+expect_saved("closed", "Moves 9 ")
+
+# Ctrl-Z takes the game's screen away, so the warning has to be left at the shell.
+save_two_moves("suspended")
+shell = ["/bin/sh", "-mc", '"$0" "$@"; kill -9 %1; wait']
+with Game("--save", "suspended", under=shell + slowly) as game:
+    game.wait_for("Moves 2 ")
+    game.press("L\x1a")
+    game.exit_code()
+    assert b"Not saved" in game.output.rpartition(b"\x1b[?1049l")[2]
