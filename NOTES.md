@@ -26,7 +26,8 @@ None.
     stacks on the screen have the same color.
 11. While saving works, quitting and coming back never changes my game: the level, the maze, its
     count, the robots, my moves, "Hinted", my results, the maze that I left and the mazes to come.
-    Ctrl-C and closing the terminal lose nothing either, and a kill loses at most the last second.
+    Ctrl-C loses nothing either. Nor does closing the terminal or SIGTERM, if the disk catches up
+    within 30 seconds.
 12. A crash never leaves a save that can't be opened.
 13. A file that's damaged, unreadable, not a saved game or in use by another game is left alone.
 14. A level's best result never gets worse, and comes from a finish that I really played.
@@ -35,6 +36,8 @@ None.
     match an earlier one's.
 16. `b` gives me the very maze that I left, at the level where I played it.
 17. Going back deals no maze, so it uses up none of those to come.
+18. If a kill would cost my saved game more than its last second, I see "Not saved", wherever that
+    fits.
 
 ## Other rules
 - A key that moves no robot isn't counted as a move.
@@ -86,7 +89,10 @@ None.
 - "Not saved" is on every screen of three lines or more, if it fits. A narrow score drops "Hinted"
   and then the level for it. If even the moves and the count leave no room, it replaces the keys.
 - Every change is saved at once. Keys don't wait for that, unless saving falls a quarter of a second
-  behind, and then each waits for up to a tenth.
+  behind. Then each waits for up to a tenth, until "Not saved" shows.
+- While the program waits for its last save, my game stays on show and takes no keys.
+- Ctrl-Z waits up to a second for the save. If that's not enough, it prints "Not saved" as it stops.
+- Another game is only blamed if there is one.
 - A read-only file opens, and shows "Not saved" from the first change.
 - A save that fails is tried again twice a second, and once more at the end.
 - If another program puts a different file in my game's place while I play, that's left alone, and I

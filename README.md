@@ -37,6 +37,16 @@ FILE exists. Without it they mean practice, which uses no file. A file that's da
 not a saved game or in use is left alone, and the program exits with 1. If saving fails you can play
 on, and see "Not saved" until it works. Quitting then says why, and exits with 1.
 
+"Not saved" also shows while a change has waited over a second for a slow disk. Quitting waits for
+the last save, and a slow one that succeeds is no error.
+
+## Limits
+- Closing the terminal or SIGTERM waits up to 30 seconds for the last save, and then gives it up.
+- There's no spare file, so a game that can't be saved ends with the program.
+- A relative XDG_STATE_HOME is taken as given, so each folder that you start in has its own game.
+- A hard link to your save becomes a separate game at the next save.
+- Robots may share a color where there are only 16.
+
 ## What's proved
 These rules are proved of the game itself. The proofs don't rule out a crash, and the keys, the
 screen and the saved file are only tested. So is working out how large a maze your window can show,
@@ -121,9 +131,10 @@ which the rules below take as given.
   A game that was saved before there was b still opens.
 - Saving: the options, the file's place, that only one game has the file, "Not saved" and the exit
   codes. On a simulated disk, a crash, a power cut or a failure at any step leaves a game that
-  opens.
+  opens. On disks of many speeds, the file is at most a second old unless "Not saved" is on show.
 - The built program, on a pseudo-terminal. test/run.stet plays through all 14 levels, and
   test/saving.py kills it, suspends it, closes its terminal and starts rivals while it saves.
+  test/slow_disk.py stops it on a slow disk, where there's strace to make one.
 
 Which hues the walls and words have, and the look of the larger robots, have almost no check. That
 saving keeps up with a flood of keys was only measured by hand.

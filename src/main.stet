@@ -30,8 +30,8 @@ Options is cli.Cli {
 
 type FirstLevel = Int where 1 <= it <= levels.hardest_level
 
-// How long the program has to finish after a signal such as SIGTERM.
-const time_to_stop = 5s
+// How long the last save may take after a signal such as SIGTERM.
+const time_to_stop = 30s
 
 fn Options.describes_new_game(self) -> Bool { @level is not none or @seed is not none }
 
@@ -51,22 +51,64 @@ fn keeper_for(options: Options) -> Keeper {
 
 // Returns how the view ended, and the game as it was then.
 fn run_view(take state: App) -> (ui.Ending, App) {
-  options = ui.Options { uses_mouse: false, redraw_on: keeper.unsaved_changed }
+  options = ui.Options { uses_mouse: false, redraw_on: keeper.backlog_changed }
   ending = ui.run(edit state, options, (edit draft, edit provider) => with ui.View = edit provider {
     ui.intercept_keys(event => {
       // Ctrl-Z stops the saving too, and a game that's suspended may never run again.
-      if event is :key(:char('z'), :ctrl) { keeper.catch_up(1s) }
+      if event is :key(:char('z'), :ctrl) {
+        keeper.catch_up(1s)
+        if time_until_warning() is not none {
+          Log.line("gather: Not saved. Resume the game to save it.")
+        }
+      }
 
-      // A flood of keys that each make a maze would leave the saving too little time.
-      if Autosave.is_overdue(Clock.monotonic()) { keeper.catch_up(100ms) }
+      // A flood of keys that each make a maze would leave the saving too little time. But nothing
+      // is drawn during this wait, so it mustn't hold up the warning.
+      if Autosave.lag(Clock.monotonic()) > 250ms and time_until_warning() is some(left) {
+        keeper.catch_up(min(100ms, left))
+      }
+
       false
     })
 
-    view.show(edit draft, Autosave.is_unsaved())
+    is_unsaved = time_until_warning() == 0s
+    view.show(edit draft, is_unsaved)
     Autosave.offer(save_format.encode(draft), Clock.monotonic())
+
+    // This makes the view run again when the warning is due, without a key.
+    if not is_unsaved and time_until_warning() is some(left) { _ = ui.every("warning", left) }
   })
 
   (ending, state)
+}
+
+fn time_until_warning() -> Duration? { Autosave.time_until_warning(Clock.monotonic()) }
+
+// Waits for the last save. If that's late, the game stays on show with its warning, and takes no
+// keys.
+fn close(take last: App) {
+  Autosave.close(save_format.encode(last), Clock.monotonic())
+  if keeper.wait_for_end(time_until_warning() else 0s) { return }
+  tasks.cancel_when(
+    () => {
+      _ = ui.run(
+        edit last,
+        ui.Options { uses_mouse: false },
+        (edit draft, edit provider) => with ui.View = edit provider {
+          view.show_unsaved_and_still(draft)
+        },
+      )
+    },
+    () => { keeper.wait_for_end(forever) },
+  )
+}
+
+fn show_game(take first: App) -> ui.Ending {
+  // The first save may yet find that the file is another game's.
+  keeper.catch_up(250ms)
+  (ending, last) = run_view(first)
+  tasks.uncanceled(forever, () => close(last))
+  ending
 }
 
 // Takes over the terminal, runs the view until it ends, and then puts the terminal back. Fails with
@@ -81,26 +123,19 @@ fn play(edit kept: Keeper, resumed: App?, options: Options) -> ui.Ending {
       view.room_in(width, height),
     )
 
-    contents = save_format.encode(first)
-    unsaved = kept.save(contents)
-
-    // Another game may have taken the file since it was found to be missing.
-    if unsaved is some(trouble) and trouble.is_taken { fail trouble }
-
-    (_, (ending, last)) = with Autosave = Backlog.new(contents, unsaved is not none) {
-      tasks.race(() => kept.keep_saving(), () => with ScreenIo = screen.io() { run_view(first) })
+    (_, ending) = with Autosave = Backlog.new(save_format.encode(first), Clock.monotonic()) {
+      tasks.race(
+        () => { unsaved = kept.keep_saving() },
+        () => with ScreenIo = screen.io() { show_game(first) },
+      )
     }
 
-    unsaved = kept.save(save_format.encode(last))
     ending
   })
 
   // If a signal stopped the program, it exits by that signal once main has returned.
   if received is some(signal) { Signals.exit_with_signal(signal) }
-  if unsaved is some(trouble) {
-    fail Trouble { message: "your game wasn't saved: {trouble.message}" }
-  }
-
+  if unsaved is some(trouble) { fail trouble }
   ending
 }
 

@@ -28,6 +28,7 @@ pub fn SaveFile.new(take path: Path, take own_folder: Path? = none) -> SaveFile 
 pub fn SaveFile.open(edit self) -> App? fails Trouble {
   @load() catch e {
     fail match e {
+      Trouble(trouble) => trouble
       io.Error(error) => @trouble(error)
       save_format.Problem(problem) => Trouble { message: "{@path.display()}: {problem.reason}" }
     }
@@ -50,14 +51,18 @@ fn SaveFile.load(edit self) -> App? {
 
 // After a crash, the file has these contents or the ones before, and never a part of either.
 pub fn SaveFile.save(edit self, contents: [u8]) fails Trouble {
-  // A signal mustn't stop a save halfway, or prevent the last one.
-  as_cleanup(() => {
+  {
     is_there = @check_is_mine()
     if is_there and @is_durable and @contents is some(last) and last == contents { return }
     if not is_there and @own_folder is some(folder) { io.make_folders(folder) }
     @replace(contents, if is_there { :writable } else { :nothing })
-  }) catch e {
-    fail @trouble(e)
+  } catch io.Error(error) {
+    // If a file took the name during the save, this says whose it is.
+    if error.reason is :exists {
+      _ = @check_is_mine() catch io.Error(found) { fail @trouble(found) }
+    }
+
+    fail @trouble(error)
   }
 }
 
@@ -85,6 +90,8 @@ fn SaveFile.replace(edit self, contents: [u8], overwrite: system.Overwrite) {
 
   draft = match Disk.draft(folder, name.bytes, overwrite, none) {
     :ok(opened) => io.File.of(opened, @path.display())
+    // Drafts for a new name take turns.
+    :failed(:busy) if overwrite is :nothing => fail in_use(@path)
     :failed(reason) => fail io.error(@path, reason)
   }
 
@@ -116,7 +123,7 @@ fn publish(draft: io.File, contents: [u8]) {
 }
 
 // Opens and locks the file that has this name, or returns none if there isn't one.
-fn lock(path: Path) -> io.File? {
+fn lock(path: Path, retries: Size = 3) -> io.File? {
   var file = file_details.open_regular_file(path) catch io.Error {
     reason: :missing | :not_folder,
     ..,
@@ -132,21 +139,26 @@ fn lock(path: Path) -> io.File? {
     is_read_only = true
   }
 
-  file.lock(0s, shared: is_read_only)
+  file.lock(0s, shared: is_read_only) catch io.Error { reason: :busy, .. } { fail in_use(path) }
+  if is_at(file, path) { return file }
 
-  // Another game may have saved since this was opened, and let go of it for that reason.
-  if not is_at(file, path) { fail io.error(path, :busy) }
-  file
+  // It was replaced after it was opened. If a game did that, it has the new file locked.
+  if retries == 0 { fail io.error(path, :changed) }
+  lock(path, retries - 1)
 }
 
 fn is_at(file: io.File, path: Path) -> Bool {
   io.stat(path) is some(named) and named.is_same_file(file.stat())
 }
 
+// Only a lock shows that there's another game. Any other call may be `busy` for a slow disk.
+fn in_use(path: Path) -> Trouble {
+  Trouble { message: "{path.display()}: it's in use by another game", is_taken: true }
+}
+
 fn SaveFile.trouble(self, error: io.Error) -> Trouble {
   name = @path.display()
   match error.reason {
-    :busy | :exists => Trouble { message: "{name}: it's in use by another game", is_taken: true }
     :changed => Trouble { message: "{name}: another program has changed it", is_taken: true }
     else => Trouble { message: "{io.error(@path, error.reason)}" }
   }

@@ -65,6 +65,13 @@ pub fn show(edit state: App, is_unsaved: Bool) {
   })
 }
 
+// Shows a game that has been closed, and is waiting for its last save.
+pub fn show_unsaved_and_still(state: App) {
+  ui.intercept_keys(_ => true)
+  at_rest = (state.motion?.at else 0s) + celebration_time
+  ui.canvas((edit frame) => draw(edit frame, state, true, at_rest))
+}
+
 fn handle_play_keys(edit state: App) {
   for way in Direction.all {
     if ui.is_pressed(arrow_key(way)) { state.move(way, ui.elapsed()) }
