@@ -1,4 +1,5 @@
 // These tests run the real main as processes that share a simulated machine and its disk.
+import file_details
 import unix
 import extra/tui
 import server/scenarios { HostProcess, main_host, read_file_bytes, start_command, wait, write_file }
@@ -464,5 +465,26 @@ test "a signal waits 30 seconds for the last save, and q as long as it takes" {
     expect game.wait_for_exit(if stop is :quit { 60s } else { 2s }) == exit_code
     expect moves_in_file() == if stop is :quit { 3 } else { 2 }
     expect not game.terminal_output().contains("another game")
+  })
+}
+
+fn set_mode(mode: Int) {
+  main_host().edit_disk(disk => with Fs, Disk, FileInfo, FileControl = edit disk {
+    file_details.chmod("F", mode) catch e { panic("{e}") }
+  })
+}
+
+test "a second game can't take my read-only save, even once it's writable" {
+  on_a_machine(() => {
+    save_two_moves()
+    set_mode(0o444)
+    first = start("--save F")
+    expect refusal("--save F", 1) == `gather: "F": it's in use by another game`
+    set_mode(0o644)
+    expect refusal("--save F", 1) == `gather: "F": it's in use by another game`
+
+    expect not press(first, the_seven).contains("Not saved")
+    quit(first)
+    expect press(start("--save F"), "l").contains("★★★  9/10")
   })
 }
