@@ -120,3 +120,42 @@ test "however a save fails, it doesn't blame another game when there's none" {
 
   expect not refusal(() => file.save(game_after(2))).contains("another game")
 }
+
+type Event = start(by_link: Bool) | move | quit | chmod(is_writable: Bool)
+
+test "whatever the file's mode is or was, a game opens exactly if no other is running" (
+  events: List<Event>,
+) {
+  _ = saved_at("game", 0)
+  file_details.make_symlink("game", "link")
+  file_details.chmod("game", 0o444)
+  var running: SaveFile? = none, is_writable = false, moves = 0
+  for event in events {
+    match event {
+      :start(by_link) => {
+        var file = SaveFile.new(if by_link { "link" } else { "game" })
+        if running is none {
+          expect file.open()?.game.moves.size == moves
+          running = file
+        } else {
+          expect refusal(() => { _ = file.open() }).contains("in use by another game")
+        }
+      }
+      :move => if edit running is some(file) {
+        if is_writable {
+          moves += 1
+          file.save(game_after(moves))
+        } else {
+          expect refusal(() => file.save(game_after(moves + 1))).contains("denied")
+        }
+      }
+      :quit => running = none
+      :chmod(to) => {
+        is_writable = to
+        file_details.chmod("game", if is_writable { 0o644 } else { 0o444 })
+      }
+    }
+  }
+
+  expect io.read("game") == game_after(moves)
+}

@@ -1,5 +1,6 @@
 // These tests run the real main as processes that share a simulated machine and its disk.
 import file_details
+import io
 import unix
 import extra/tui
 import server/scenarios { HostProcess, main_host, read_file_bytes, start_command, wait, write_file }
@@ -469,9 +470,7 @@ test "a signal waits 30 seconds for the last save, and q as long as it takes" {
 }
 
 fn set_mode(mode: Int) {
-  main_host().edit_disk(disk => with Fs, Disk, FileInfo, FileControl = edit disk {
-    file_details.chmod("F", mode) catch e { panic("{e}") }
-  })
+  main_host().run_function(() => file_details.chmod("F", mode) catch e { panic("{e}") })
 }
 
 test "a second game can't take my read-only save, even once it's writable" {
@@ -486,5 +485,26 @@ test "a second game can't take my read-only save, even once it's writable" {
     expect not press(first, the_seven).contains("Not saved")
     quit(first)
     expect press(start("--save F"), "l").contains("★★★  9/10")
+  })
+}
+
+test "a slow save doesn't land on a file that another game has opened meanwhile" {
+  on_a_machine(() => {
+    save_two_moves()
+    backup = read_file_bytes("F") else panic("it wasn't saved")
+    main_host().set_disk_fault(:slow(3s))
+    first = start("--save F")
+    press(first, typed("L"))
+
+    // A program that syncs folders puts a new file at the name.
+    main_host().run_function(() => io.save("F", backup, durable: false) catch e { panic("{e}") })
+    second = start("--save F")
+    wait(20s)
+    expect second.exit_code() is none and read_file_bytes("F") == backup
+    expect frame_of(first).text().contains("Not saved")
+
+    quit(second)
+    wait(10s)
+    expect moves_in_file() == 3 and not frame_of(first).text().contains("Not saved")
   })
 }

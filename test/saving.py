@@ -1,7 +1,7 @@
 #!/usr/bin/env python3
 # Runs the built program, PROGRAM, on real terminals and a real disk, for what a simulated machine
 # can't show: kills, a closed terminal, Ctrl-Z, and locks between processes.
-import random, resource
+import contextlib, os, random, resource, shutil, time
 from playing import PATIENCE, Game, expect_saved
 
 
@@ -61,3 +61,20 @@ with Game("--save", "quit") as game:
     game.press("uq")
     assert game.exit_code() == 1 and b"your game wasn't saved" in game.output
 expect_saved("quit", "Moves 4 ")
+
+# Of games that start together on a read-only file, exactly one gets it. Root ignores a file's mode
+# unless it gives up that right.
+os.chmod("quit", 0o444)
+as_a_user = [shutil.which("setpriv"), "--bounding-set=-dac_override"] if os.getuid() == 0 else []
+for _ in range(10):
+    with contextlib.ExitStack() as stack:
+        games = [stack.enter_context(Game("--save", "quit", under=as_a_user)) for _ in range(3)]
+        end = time.monotonic() + PATIENCE
+        for game in games:
+            while b"in use" not in game.output and b"Moves" not in game.output:
+                assert time.monotonic() < end, game.output
+                game.read(0.02)
+        [winner] = [game for game in games if b"Moves" in game.output]
+        assert all(game.exit_code() == 1 for game in games if game is not winner)
+        winner.press("u")
+        winner.wait_for("Not saved")
