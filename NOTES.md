@@ -38,6 +38,7 @@ None.
 17. Going back deals no maze, so it uses up none of those to come.
 18. If a kill would cost my saved game more than its last second, I see "Not saved", wherever that
     fits.
+19. No game saves over a file that another running game has open.
 
 ## Other rules
 - A key that moves no robot isn't counted as a move.
@@ -93,7 +94,9 @@ None.
 - While the program waits for its last save, my game stays on show and takes no keys.
 - Ctrl-Z waits up to a second for the save. If that's not enough, it prints "Not saved" as it stops.
 - Another game is only blamed if there is one.
-- A read-only file opens, and shows "Not saved" from the first change.
+- A read-only file opens, and shows "Not saved" from the first change until it's writable.
+- A second game is refused as in use, whatever the file's mode is or was. If it may not even read
+  the file, it says that instead.
 - A save that fails is tried again twice a second, and once more at the end.
 - If another program puts a different file in my game's place while I play, that's left alone, and I
   see "Not saved". If my file is just removed, it's written again at the next change, or at the end.

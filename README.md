@@ -129,9 +129,10 @@ which the rules below take as given.
 - That a sliding stack keeps to its path, and that one which a wall holds stays still.
 - That a game's bytes read back, and that a file that's cut short or has a byte changed is refused.
   A game that was saved before there was b still opens.
-- Saving: the options, the file's place, that only one game has the file, "Not saved" and the exit
-  codes. On a simulated disk, a crash, a power cut or a failure at any step leaves a game that
-  opens. On disks of many speeds, the file is at most a second old unless "Not saved" is on show.
+- Saving: the options, the file's place, that only one game has the file, even a read-only one, "Not
+  saved" and the exit codes. On a simulated disk, a crash, a power cut or a failure at any step
+  leaves a game that opens. On disks of many speeds, the file is at most a second behind unless "Not
+  saved" is on show.
 - The built program, on a pseudo-terminal. test/run.stet plays through all 14 levels, and
   test/saving.py kills it, suspends it, closes its terminal and starts rivals while it saves.
   test/slow_disk.py stops it on a slow disk, where there's strace to make one.

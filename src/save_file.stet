@@ -6,6 +6,7 @@
 import file_details
 import io
 import system { Disk }
+import tasks
 import ./app { App }
 import ./save_format
 
@@ -76,7 +77,7 @@ fn SaveFile.check_is_mine(edit self) -> Bool {
   }
 
   @locked = none
-  fail io.error(@path, :changed)
+  fail changed(@path)
 }
 
 fn SaveFile.replace(edit self, contents: [u8], overwrite: system.Overwrite) {
@@ -95,7 +96,7 @@ fn SaveFile.replace(edit self, contents: [u8], overwrite: system.Overwrite) {
     :failed(reason) => fail io.error(@path, reason)
   }
 
-  publish(draft, contents) catch e {
+  @publish(draft, contents) catch e {
     // A failing disk may have given it the name all the same, and then it's still this game's.
     if is_at(draft, @path) catch _ { false } {
       (@locked, @contents, @is_durable) = (draft, contents, false)
@@ -111,10 +112,13 @@ fn SaveFile.replace(edit self, contents: [u8], overwrite: system.Overwrite) {
   @is_durable = true
 }
 
-fn publish(draft: io.File, contents: [u8]) {
+fn SaveFile.publish(edit self, draft: io.File, contents: [u8]) {
   draft.lock(0s)
   draft.add(contents)
   draft.sync()
+
+  // On a slow disk, there's been time for another game's file to get the name.
+  _ = @check_is_mine()
   match Disk.publish(draft.handle, even_if_canceled: true, stays_open: true) {
     :done => {}
     :failed(reason) => fail draft.error(reason)
@@ -123,7 +127,17 @@ fn publish(draft: io.File, contents: [u8]) {
 }
 
 // Opens and locks the file that has this name, or returns none if there isn't one.
-fn lock(path: Path, retries: Size = 3) -> io.File? {
+fn lock(path: Path) -> io.File? {
+  // Games that start together can be in each other's way, and one of them should still get it.
+  for _ in 0..5 {
+    { return try_lock(path) } catch Trouble(_) {}
+    _ = tasks.sleep(Duration.from_ms(Random.below(10)))
+  }
+
+  try_lock(path)
+}
+
+fn try_lock(path: Path) -> io.File? {
   var file = file_details.open_regular_file(path) catch io.Error {
     reason: :missing | :not_folder,
     ..,
@@ -139,12 +153,23 @@ fn lock(path: Path, retries: Size = 3) -> io.File? {
     is_read_only = true
   }
 
+  if is_read_only and not mark_as_only_reader(file) { fail in_use(path) }
   file.lock(0s, shared: is_read_only) catch io.Error { reason: :busy, .. } { fail in_use(path) }
-  if is_at(file, path) { return file }
 
-  // It was replaced after it was opened. If a game did that, it has the new file locked.
-  if retries == 0 { fail io.error(path, :changed) }
-  lock(path, retries - 1)
+  // If it's a game that has replaced the file since it was opened, the next try meets its lock.
+  if not is_at(file, path) { fail changed(path) }
+  file
+}
+
+// A shared lock keeps out writers, but not other readers. So a reader also takes a second kind, on
+// the first byte, and asks whether anyone else has that. Of any two, the later sees the earlier.
+fn mark_as_only_reader(file: io.File) -> Bool {
+  if Disk.lock(file.handle, 0, 1, :shared) is :failed(reason) { fail file.error(reason) }
+  match Disk.is_locked(file.handle, 0, 1) {
+    :unlocked => true
+    :locked => false
+    :failed(reason) => fail file.error(reason)
+  }
 }
 
 fn is_at(file: io.File, path: Path) -> Bool {
@@ -156,10 +181,11 @@ fn in_use(path: Path) -> Trouble {
   Trouble { message: "{path.display()}: it's in use by another game", is_taken: true }
 }
 
+fn changed(path: Path) -> Trouble {
+  Trouble { message: "{path.display()}: another program has changed it", is_taken: true }
+}
+
 fn SaveFile.trouble(self, error: io.Error) -> Trouble {
-  name = @path.display()
-  match error.reason {
-    :changed => Trouble { message: "{name}: another program has changed it", is_taken: true }
-    else => Trouble { message: "{io.error(@path, error.reason)}" }
-  }
+  if error.reason is :changed { return changed(@path) }
+  Trouble { message: "{io.error(@path, error.reason)}" }
 }
