@@ -201,6 +201,34 @@ test "a maze that's under way is only dropped by two presses of n" {
   expect player.press("n").contains("Moves 0")
 }
 
+test "r asks before it drops my moves, and r and n replace each other's question" {
+  var player = Player.new(level: 14)
+  start = player.press("")
+  asked = player.press(typed("LURDLr"))
+  expect asked.contains("Moves 5 ") and asked.contains("Press r again")
+  undone = player.press("u")
+  expect undone.contains("Moves 4 ") and not undone.contains("again")
+  for key in ["r", "n", "r"] {
+    screen = player.press(key)
+    expect screen.contains("Press {key} again") and screen.contains("Moves 4   To beat 139")
+  }
+
+  expect player.press("r") == start
+}
+
+test "one r is enough with no moves or after a finish, and a small window hides its question" {
+  var player = Player.new()
+  start = player.press("")
+  expect player.press("r") == start and player.press("{the_nine}r") == start
+  asked = player.press(typed("Lr"))
+  expect asked.contains("Moves 1 ") and asked.contains("Press r again")
+
+  player.session.resize(each((16, 9), (17, 10)))
+  expect not player.press("rr").contains("again")
+  player.session.resize((80, 24))
+  expect player.press("") == asked and player.press("r") == start
+}
+
 test "a new maze is as large as its level and the present window allow" {
   (window, columns, rows) =
     each(((80, 24), 9, 5), ((36, 24), 8, 5), ((80, 13), 9, 4), ((17, 10), 4, 3))
