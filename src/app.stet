@@ -64,6 +64,16 @@ pub type App {
         and identical(@left, old @left))
   }
 
+  // Unless I've been asked, no action takes more than my last move from an unfinished maze. The two
+  // private helpers are covered through the actions that call them.
+  claim every method except [begin, switch_to] {
+    if old @game.moves.size > 0
+        and not (old @game.robots).are_gathered()
+        and not (old self).is_asking() {
+      identical(@game.puzzle, old @game.puzzle) and @game.moves.size >= old @game.moves.size - 1
+    }
+  }
+
   // A hint is never left over from another position.
   claim if @hint is some(shown) { some(shown.way) == @game.hint() }
   claim if @hint is some(shown) { shown.moves_left == @game.hints_to_finish() }
@@ -106,6 +116,10 @@ spec fn App.begins(self, level: Int, room: Room) -> Bool {
     and @game.moves.is_empty()
     and not @game.is_hinted
     and levels.is_fit_to_offer(@game.puzzle, room)
+}
+
+spec fn App.is_asking(self) -> Bool {
+  @question is not none or (@list is some(open) and open.is_confirming)
 }
 
 spec fn App.has_no_prompt(self) -> Bool { @hint is none and @question is none }
