@@ -39,12 +39,15 @@ None.
 18. If a kill would cost my saved game more than its last second, I see "Not saved", wherever that
     fits.
 19. No game saves over a file that another running game has open.
+20. `r`, `n`, `b` and the list never drop an unfinished maze's moves without asking.
 
 ## Other rules
 - A key that moves no robot isn't counted as a move.
 - Gathered robots don't move any more, but undo and restart still work.
 - Undo costs nothing, and a restart can't be undone.
-- `n` has to be pressed twice to drop a maze that's under way.
+- `n` has to be pressed twice to drop a maze that's under way, and `r` to restart one. Whatever
+  cancels one's question cancels the other's, and each of `r`, `n` and `b` replaces another's.
+- While the window is too small for the maze, `r` does nothing, and its question is hidden.
 - A maze whose count can only be matched is still offered. The count makes no promise either way.
   Matching is a result of its own, and any finish opens the next level.
 - Each level picks, from several solved mazes, the one whose count is nearest its target. So counts
@@ -69,7 +72,7 @@ None.
   a tie keeps the earlier one. A small window's maze counts like any other.
 - The list runs from level 1 to the highest that I've begun or unlocked, even by `--level`.
 - Enter in the list has to be pressed twice to drop a maze that's under way. Any other key cancels
-  that question, and then does what it always does there. Those of `n` and `b` are separate.
+  that question, and then does what it always does there. Those of `r`, `n` and `b` are separate.
 - Closing the list brings back any hint or question that was on show.
 - A narrow list writes `L1` for `Level 1`. A row that's still too long leaves out its moves and
   count.
@@ -78,7 +81,7 @@ None.
 - `b` opens the maze that I last left, by `n`, Enter, the list or `b`, at its start, with 0 moves.
   Only that one is remembered. It's saved with my game, and an older save has none.
 - `b` has to be pressed twice to leave a maze that's under way. Whatever cancels `n`'s question
-  cancels this one, and either key replaces the other's question with its own.
+  cancels this one.
 - `b` does nothing if I've left no maze, the list is open, or the window is too small for either
   maze. Any hint or question then stays, except the list's question, which any key cancels.
 - `b` is among the keys exactly when it works, unless even its letter doesn't fit.

@@ -20,6 +20,8 @@ twelve together on one square. Robots that meet merge into a stack, which shows 
 | l | Open the list of levels. There, up and down select, Enter plays, and l or Escape closes |
 | q | Quit |
 
+r, n, b and Enter in the list ask to be pressed again before they drop an unfinished maze's moves.
+
 Mazes grow from open courtyards of about 10 moves to labyrinths of about 130 at level 14. The count
 to beat is the length of the program's own solution, which is the one that its hints follow. It's
 seldom the shortest.
@@ -69,9 +71,12 @@ which the rules below take as given.
   when they're as many.
 - **Your actions.** Undo drops the last move, and restart drops them all. Asking for a hint moves
   nobody, and asking again plays it. None of those changes the puzzle or the level. Asking for the
-  next level only works after a finish. If your maze is under way, you have to ask twice for a new
-  one, with no move, undo, restart or hint in between. The move that's animated is always the last
-  one that counted.
+  next level only works after a finish. The move that's animated is always the last one that
+  counted.
+- **Asking first.** Unless a question is pending, no action replaces an unfinished maze that has
+  moves, or takes more than one move from it. You have to ask twice to restart it, or twice for a
+  new one, with no move, undo or hint in between. Neither answers the other's question, nor that of
+  going back or the list.
 - **Stars.** A finish has three stars exactly if it's unhinted and under the count, and two exactly
   if it's unhinted and matches it. A maze is hinted from the moment that a hint is on show, and
   stays so, even if you leave it and go back. A freshly dealt maze isn't, whatever its walls.

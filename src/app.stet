@@ -15,7 +15,7 @@ pub data Hint { way: Direction, moves_left: Size }
 pub data Motion { from: Robots, way: Direction, at: Duration }
 
 // What has been asked for once, and has to be asked for again because my maze is under way.
-pub type Question = new_maze | go_back
+pub type Question = restart | new_maze | go_back
 
 // A maze that I've left. Its moves are gone, but a hint's cost stays with it.
 pub data LeftMaze { level: Level, puzzle: Puzzle, is_hinted: Bool }
@@ -241,13 +241,22 @@ pub fn App.undo(edit self) {
   @game.undo()
 }
 
-pub fn App.restart(edit self) {
-  claim @continues(old self, []) and @game.robots == @game.puzzle.start
-  claim @has_no_prompt()
+// As with a new maze, moves are only dropped from one that's under way at the second request.
+pub fn App.ask_to_restart(edit self) {
+  spec has_work_to_lose = old @game.moves.size > 0 and not (old @game.robots).are_gathered()
+  claim if has_work_to_lose and old @question != :restart {
+    @continues(old self, old @game.moves) and @question == :restart and @hint is none
+  } else {
+    @continues(old self, []) and @game.robots == @game.puzzle.start and @has_no_prompt()
+  }
 
-  @clear_prompts()
-  @motion = none
-  @game.restart()
+  if @game.is_under_way() and @question != :restart {
+    (@hint, @question) = (none, :restart)
+  } else {
+    @clear_prompts()
+    @motion = none
+    @game.restart()
+  }
 }
 
 // Shows a hint, or plays the one that's already on show.

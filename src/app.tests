@@ -31,7 +31,8 @@ test "a result is recorded at the finishing move, and nothing takes it back" {
   var state = App.new(1, 1, room)
   state.finish()
   state.undo()
-  state.restart()
+  state.ask_to_restart()
+  state.ask_to_restart()
   state.ask_for_new_maze(room)
   expect state.progress.best == Map.of_pairs([(1, Finish { stars: 2, moves: 10, to_beat: 10 })])
   expect state.progress.furthest == 2

@@ -23,7 +23,7 @@ fn play(edit state: App, step: Step) {
   match step {
     :go(way) => state.move(way, 0s)
     :undo => state.undo()
-    :restart => state.restart()
+    :restart => for _ in 0..2 { state.ask_to_restart() }
     :hint => state.ask_for_hint(0s)
     :new_maze => for _ in 0..2 { state.ask_for_new_maze(room) }
     :back => for _ in 0..(if state.game.is_under_way() { 2 } else { 1 }) {

@@ -71,7 +71,7 @@ test "I come back to the same game, can undo to its start, and get the same late
 test "my results are the same after quitting and coming back" {
   on_a_machine(() => {
     first = start("--save F --seed 1")
-    verdict = press(first, "{the_eleven}r{the_ten}r{the_nine}ur{the_eleven}")
+    verdict = press(first, "{the_eleven}r{the_ten}r{the_nine}urr{the_eleven}")
     list = press(first, "l")
     expect verdict.contains("★☆☆") and list.contains("Level 1  ★★★  9/10")
     quit(first)

@@ -78,7 +78,7 @@ fn handle_play_keys(edit state: App) {
   }
 
   if ui.is_pressed(:char('u')) or ui.is_pressed(:backspace) { state.undo() }
-  if ui.is_pressed(:char('r')) { state.restart() }
+  if ui.is_pressed(:char('r')) { state.ask_to_restart() }
   if ui.is_pressed(:char('h')) { state.ask_for_hint(ui.elapsed()) }
 }
 
@@ -215,6 +215,17 @@ fn message(state: App, room: Room) -> Wordings {
         "Press n again to drop this maze, or just play on.",
         "Press n again to drop this maze.",
         "n again drops it",
+      ],
+      palette.warning,
+    )
+  }
+
+  if state.question == :restart {
+    return all_bold(
+      [
+        "Press r again to restart and lose your moves, or just play on.",
+        "Press r again to restart.",
+        "r again restarts",
       ],
       palette.warning,
     )

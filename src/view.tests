@@ -59,7 +59,7 @@ test "undo and restart bring back earlier screens" {
   after_one = player.press(right)
   expect player.press(right) != after_one
   expect player.press(each("u", "\x7f")) == after_one
-  expect player.press("{right}r") == start
+  expect player.press("{right}rr") == start
   expect player.press("u") == start
 }
 
@@ -157,7 +157,7 @@ test "a finish earns three stars under the count, two at it and one over it" {
 
 test "after a hint, every finish of that maze earns one star, and the next maze starts clean" {
   var player = Player.new()
-  expect player.press(each("hr", "hhu", "{right}hnr")).contains("Hinted")
+  expect player.press(each("hr", "hhu", "{right}hnrr")).contains("Hinted")
   for (keys, verdict) in [(the_nine, "by 1! ★☆☆"), (the_ten, "matched the count. ★☆☆")] {
     screen = player.press("r{keys}")
     expect screen.contains(verdict) and screen.contains("Hinted")
@@ -354,9 +354,18 @@ test "any other key cancels the list's question" {
   expect player.press("\r").contains("Enter again") and player.state.game.moves.size == 1
 }
 
-test "the list doesn't answer the question of n or b, nor they the list's" {
+test "the list doesn't answer the question of r, n or b, nor they the list's" {
   var player = Player.new()
-  player.press(each("{right}nl\r", "{right}l\rln", "n{right}bl\r", "n{right}l\rlb"))
+  player.press(
+    each(
+      "{right}rl\r",
+      "{right}l\rlr",
+      "{right}nl\r",
+      "{right}l\rln",
+      "n{right}bl\r",
+      "n{right}l\rlb",
+    )
+  )
   expect player.state.game.moves.size == 1
 }
 
@@ -563,7 +572,7 @@ test "during a slide, nothing changes outside the paths of the stacks that can m
 
 test "undo, restart, a new maze and going back cut a slide short" {
   var player = Player.new()
-  player.session.send_keys(each("{right}u", "{right}r", "{right}nn", "n{right}bb"))
+  player.session.send_keys(each("{right}u", "{right}rr", "{right}nn", "n{right}bb"))
   at_once = player.look(0s).text()
   expect player.look(slide_time / 2).text() == at_once and player.press("") == at_once
 }
@@ -911,7 +920,13 @@ fn Model.act_in_maze(edit self, edit player: Player, action: Action) {
     }
     :restart => {
       player.press("r")
-      if @can_see() { @rewind(0) }
+      if @can_see() {
+        if @trail.size == 1 or @is_gathered() or @asked == 'r' {
+          @rewind(0)
+        } else {
+          (@hint, @asked) = (none, 'r')
+        }
+      }
     }
     :hint => {
       player.press("h")
@@ -1070,6 +1085,9 @@ fn Model.check_message(self, shown: Str, hints_to_finish: Int) {
     @check_verdict(shown)
   } else if @asked == 'n' {
     @check_line(shown, "Press n again to drop this maze, or just play on.", ["n again", "drop"])
+  } else if @asked == 'r' {
+    full = "Press r again to restart and lose your moves, or just play on."
+    @check_line(shown, full, ["r again", "restart"])
   } else if @asked == 'b' and @can_see_both() {
     full = "Press b again to go back and lose your moves, or just play on."
     @check_line(shown, full, ["b again", "back"])
@@ -1153,12 +1171,23 @@ test "the screen agrees with the model when b is pressed in each state" {
   play_against_model(1, :usual, lead_in + [:resize(window), :back, :resize(:usual), :back, :back])
 }
 
-test "the screen agrees with the model when each key is pressed at b's question" {
-  key: Action =
-    each(:arrow(:left), :undo, :restart, :hint, :new_maze, :enter, :list, :escape, :other_key)
+test "the screen agrees with the model when each key is pressed at b's or r's question" {
+  key: Action = each(
+    :arrow(:left),
+    :undo,
+    :restart,
+    :hint,
+    :new_maze,
+    :back,
+    :enter,
+    :list,
+    :escape,
+    :other_key,
+  )
   window: Window = each(:usual, :smallest, :too_small)
-  asked: List<Action> = [:new_maze, :arrow(:right), :back]
-  play_against_model(1, :usual, asked + [:resize(window), key, :resize(:usual), :escape, :back])
+  asking: Action = each(:back, :restart)
+  asked: List<Action> = [:new_maze, :arrow(:right), asking]
+  play_against_model(1, :usual, asked + [:resize(window), key, :resize(:usual), :escape, asking])
 }
 
 test "the screen agrees with the model when each key is pressed in the list" {
@@ -1174,8 +1203,17 @@ test "the screen agrees with the model when each key is pressed in the list" {
 }
 
 test "no window too small for any maze offers one, or lets a key change the game" {
-  lead_in: Text =
-    each("", right, "{right}h", "{right}n", "hh".repeat(10), "{right}l\r", "n", "n{right}b")
+  lead_in: Text = each(
+    "",
+    right,
+    "{right}h",
+    "{right}n",
+    "{right}r",
+    "hh".repeat(10),
+    "{right}l\r",
+    "n",
+    "n{right}b",
+  )
   var player = Player.new(), never_shrunk = Player.new()
   before = player.press(lead_in)
   never_shrunk.press(lead_in)
@@ -1202,6 +1240,7 @@ test "the score, the message and the keys are true and complete at every width" 
   lead_in: List<Action> = each(
     [],
     [:hint],
+    [:arrow(:right), :restart],
     [:arrow(:right), :new_maze],
     [:new_maze, :arrow(:right), :back],
     [:follow_hints],

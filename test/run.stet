@@ -59,7 +59,7 @@ fn main() {
   for level in 1..=hardest_level {
     wait_for(terminal, edit screen, shown => shown.contains("Level {level}   Moves 0"))
     for (_, key) in arrows { terminal.add(key.bytes) }
-    terminal.add("ur".bytes)
+    terminal.add("urr".bytes)
     follow_hints(terminal, edit screen)
     terminal.add("\r".bytes)
   }
