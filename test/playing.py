@@ -6,14 +6,14 @@ PATIENCE = 30
 
 
 class Game:
-    def __init__(self, *arguments, under=()):
+    def __init__(self, *arguments, under=(), **variables):
         self.terminal, their_end = pty.openpty()
         fcntl.ioctl(their_end, termios.TIOCSWINSZ, struct.pack("4H", 24, 80, 0, 0))
         self.output = b""
         self.process = subprocess.Popen(
             [*under, os.environ["PROGRAM"], *arguments],
             stdin=their_end, stdout=their_end, stderr=their_end,
-            env={"TERM": "xterm"},
+            env={"TERM": "xterm", **variables},
             start_new_session=True,
             preexec_fn=lambda: fcntl.ioctl(0, termios.TIOCSCTTY, 0),
         )
@@ -64,6 +64,10 @@ class Game:
             assert time.monotonic() < end, f"waited for {words!r} at\n{self.screen()}"
             self.read(0.02)
 
+    # What it printed once it had put the terminal back.
+    def last_words(self):
+        return self.output.rpartition(b"\x1b[?1049l")[2]
+
     def exit_code(self):
         self.read(PATIENCE)
         return self.process.wait(PATIENCE)
@@ -72,3 +76,10 @@ class Game:
 def expect_saved(path, words):
     with Game("--save", path) as game:
         game.wait_for(words)
+
+
+def save_two_moves(path):
+    with Game("--save", path, "--seed", "1") as game:
+        game.wait_for("Moves 0")
+        game.press("LDq")
+        assert game.exit_code() == 0

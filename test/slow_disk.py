@@ -1,7 +1,7 @@
 #!/usr/bin/env python3
 # Stops the built program while a real disk is behind. strace makes each sync take 3 s.
 import os, shutil, signal, subprocess, sys
-from playing import PATIENCE, Game, expect_saved
+from playing import PATIENCE, Game, expect_saved, save_two_moves
 
 strace = shutil.which("strace")
 slowly = [strace, "-Df", "-o", "/dev/null", "-e", "inject=fsync,fdatasync:delay_enter=3s"]
@@ -9,14 +9,6 @@ if strace is None or subprocess.run([*slowly, "true"], capture_output=True).stde
     with open(os.environ["SKIP_FILE"], "w") as reason:
         reason.write("strace doesn't work here")
     sys.exit()
-
-
-def save_two_moves(path):
-    with Game("--save", path, "--seed", "1") as game:
-        game.wait_for("Moves 0")
-        game.press("LDq")
-        assert game.exit_code() == 0
-
 
 save_two_moves("closed")
 with Game("--save", "closed", under=slowly) as game:
@@ -37,4 +29,4 @@ with Game("--save", "suspended", under=shell + slowly) as game:
     game.wait_for("Moves 2 ")
     game.press("L\x1a")
     game.exit_code()
-    assert b"Not saved" in game.output.rpartition(b"\x1b[?1049l")[2]
+    assert b"Not saved" in game.last_words()
