@@ -40,7 +40,8 @@ not a saved game or in use is left alone, and the program exits with 1. If savin
 on, and see "Not saved" until it works. Quitting then says why, and exits with 1.
 
 "Not saved" also shows while a change has waited over a second for a slow disk. Quitting waits for
-the last save, and a slow one that succeeds is no error.
+the last save, and a slow one that succeeds is no error. Either file may be a symbolic link, as to
+a synced folder. Your game is saved where it leads, and the link stays.
 
 ## Limits
 - Closing the terminal or SIGTERM waits up to 30 seconds for the last save, and then gives it up.
@@ -140,7 +141,8 @@ which the rules below take as given.
   saved" is on show.
 - The built program, on a pseudo-terminal. test/run.stet plays through all 14 levels, and
   test/saving.py kills it, suspends it, closes its terminal and starts rivals while it saves.
-  test/slow_disk.py stops it on a slow disk, where there's strace to make one.
+  test/slow_disk.py stops it on a slow disk, where there's strace to make one, and test/links.py
+  reaches the usual file through links.
 
 Which hues the walls and words have, and the look of the larger robots, have almost no check. That
 saving keeps up with a flood of keys was only measured by hand.

@@ -1,6 +1,7 @@
 stet 55 sha384:26ddffcae810c9e652173bd82c143449b901fbec22662ef3d37be99e9c436ea6b13803723d2f2c6d0cbd96cded67af8a
 
 // All that this program may access. If its code needs more, stet check says what to add.
+// The usual files' folders aren't listed, since a link may not lead out of a listed folder.
 limits src/main.stet
   may run nothing
-  may edit $--save, $XDG_STATE_HOME/gather, $HOME/.local/state/gather
+  may edit $--save, $XDG_STATE_HOME/gather/game, $HOME/.local/state/gather/game

@@ -43,10 +43,11 @@ fn is_there(path: Path) -> Bool {
 fn keeper_for(options: Options) -> Keeper {
   if options.save is some(file) { return :file(SaveFile.new(file.path())) }
   if options.describes_new_game() { return :practice }
-  folder = settings.path("XDG_STATE_HOME/gather")
-    else settings.path("HOME/.local/state/gather")
+  file = settings.path("XDG_STATE_HOME/gather/game")
+    else settings.path("HOME/.local/state/gather/game")
     else return :nowhere
-  :file(SaveFile.new("{folder}/game", folder))
+  folder = settings.path("XDG_STATE_HOME/gather") else settings.path("HOME/.local/state/gather")
+  :file(SaveFile.new(file, folder))
 }
 
 // Returns how the view ended, and the game as it was then.
