@@ -508,3 +508,14 @@ test "a slow save doesn't land on a file that another game has opened meanwhile"
     expect moves_in_file() == 3 and not frame_of(first).text().contains("Not saved")
   })
 }
+
+test "Backspace undoes a move, whichever byte the terminal sends for it" {
+  on_a_machine(() => {
+    game = start("TERM={each("vt100", "xterm-256color")} --seed 1")
+    press(game, typed("LD"))
+    for (key, moves) in [("\x08", 1), ("\x7f", 0)] {
+      screen = press(game, key)
+      expect screen.contains("Moves {moves} ") and not screen.contains("Hint")
+    }
+  })
+}
