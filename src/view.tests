@@ -1253,3 +1253,23 @@ test "the score, the message and the keys are true and complete at every width" 
   widths: List<Action> = List.filled_by(64, extra => :resize(:strip(17 + extra)))
   play_against_model(1, :smallest, lead_in + widths)
 }
+
+test "wherever I've got to, the bytes 8 and 127 do just what u does" (actions: Actions) {
+  var by_letter = Player.new(), by_backspace = Player.new()
+  backspace = each("\x08", "\x7f")
+  for action in [Action.arrow(:right)] + actions + [:undo] {
+    if action is :resize(window) {
+      by_letter.session.resize(size_of(window))
+      by_backspace.session.resize(size_of(window))
+    }
+
+    keys = if action is :follow_hints {
+      "hh".repeat(by_letter.state.game.hints_to_finish())
+    } else {
+      "{key_for(action) else ""}"
+    }
+
+    expect by_backspace.press(keys.replace("u", backspace)) == by_letter.press(keys)
+    expect by_backspace.state.game.moves == by_letter.state.game.moves
+  }
+}
