@@ -11,7 +11,7 @@ twelve together on one square. Robots that meet merge into a stack, which shows 
 | Key | What it does |
 |-|-|
 | arrows | Move every robot that has no wall in its way |
-| u, Backspace | Undo a move |
+| u, Backspace, Ctrl-H | Undo a move |
 | r | Restart this maze |
 | h | Show a hint. Press it again to play that move |
 | n | Get another maze of this level |

@@ -77,7 +77,9 @@ fn handle_play_keys(edit state: App) {
     if ui.is_pressed(arrow_key(way)) { state.move(way, ui.elapsed()) }
   }
 
-  if ui.is_pressed(:char('u')) or ui.is_pressed(:backspace) { state.undo() }
+  // Some terminals send Ctrl-H for Backspace.
+  is_backspace = ui.is_pressed(:backspace) or ui.is_pressed(:char('h'), :ctrl)
+  if ui.is_pressed(:char('u')) or is_backspace { state.undo() }
   if ui.is_pressed(:char('r')) { state.ask_to_restart() }
   if ui.is_pressed(:char('h')) { state.ask_for_hint(ui.elapsed()) }
 }
