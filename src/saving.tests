@@ -469,6 +469,21 @@ test "a signal waits 30 seconds for the last save, and q as long as it takes" {
   })
 }
 
+test "a disk that stops answering doesn't freeze my game, or keep Not saved from showing" {
+  on_a_machine(() => {
+    save_two_moves()
+    game = start("--save F")
+    main_host().set_disk_fault(:stalled("F"))
+    game.type_text(typed("L"))
+    wait(1100ms)
+    expect frame_of(game).text().contains("Not saved")
+    expect press(game, typed("D")).contains("Moves 4 ")
+
+    main_host().set_disk_fault(:ok)
+    expect not press(game, "").contains("Not saved") and moves_in_file() == 4
+  })
+}
+
 fn set_mode(mode: Int) {
   main_host().run_function(() => file_details.chmod("F", mode) catch e { panic("{e}") })
 }
