@@ -1,7 +1,8 @@
 # Notes
 
 ## Open questions
-None.
+- Is one gap in rule 18 acceptable? "Not saved" can't appear while the disk hangs in renaming or
+  closing the file. Under package.stet's limits, Stet makes that rename on the screen's own thread.
 
 ## Rules that must always hold
 1. When I press an arrow, every robot steps one square that way, unless a wall is in its way.

@@ -45,6 +45,8 @@ a synced folder. Your game is saved where it leads, and the link stays.
 
 ## Limits
 - Closing the terminal or SIGTERM waits up to 30 seconds for the last save, and then gives it up.
+- A disk that hangs just as a save renames or closes its file freezes the screen until it answers,
+  so "Not saved" can't show meanwhile.
 - There's no spare file, so a game that can't be saved ends with the program.
 - A relative XDG_STATE_HOME is taken as given, so each folder that you start in has its own game.
 - A hard link to your save becomes a separate game at the next save.

@@ -3,6 +3,7 @@
 // A game locks the file itself, so any name for it meets the same lock. A save puts a new file in
 // its place, which is locked before it gets the name. `io.save` can't do that, and would leave a
 // moment in which a second game could take over.
+import cores
 import file_details
 import io
 import system { Disk }
@@ -55,7 +56,7 @@ pub fn SaveFile.save(edit self, contents: [u8]) fails Trouble {
   {
     is_there = @check_is_mine()
     if is_there and @is_durable and @contents is some(last) and last == contents { return }
-    if not is_there and @own_folder is some(folder) { io.make_folders(folder) }
+    if not is_there and @own_folder is some(folder) { aside(folder, () => io.make_folders(folder)) }
     @replace(contents, if is_there { :writable } else { :nothing })
   } catch io.Error(error) {
     // If a file took the name during the save, this says whose it is.
@@ -70,9 +71,13 @@ pub fn SaveFile.save(edit self, contents: [u8]) fails Trouble {
 // Returns false if there's no file. Fails unless it's as this game left it, and locked by this
 // game.
 fn SaveFile.check_is_mine(edit self) -> Bool {
-  if not (@locked is some(held) and is_at(held, @path)) { @locked = lock(@path) }
+  if not (@locked is some(held) and is_at(held, @path)) {
+    @locked = aside(@path, () => lock(@path))
+  }
+
   file = @locked else return false
-  if @contents is some(last) and file.size() == last.size and file.read_all() == last {
+  if @contents is some(last)
+      and aside(@path, () => file.size() == last.size and file.read_all() == last) {
     return true
   }
 
@@ -81,21 +86,7 @@ fn SaveFile.check_is_mine(edit self) -> Bool {
 }
 
 fn SaveFile.replace(edit self, contents: [u8], overwrite: system.Overwrite) {
-  if @path.display().ends_with("/") { fail io.error(@path, :is_folder) }
-  target = file_details.resolve_link(@path)
-  name = target.name() else fail io.error(@path, :is_folder)
-  folder = match Disk.open_to_change(:path(target)) {
-    :ok(opened) => opened
-    :failed(reason) => fail io.error(@path, reason)
-  }
-
-  draft = match Disk.draft(folder, name.bytes, overwrite, none) {
-    :ok(opened) => io.File.of(opened, @path.display())
-    // Drafts for a new name take turns.
-    :failed(:busy) if overwrite is :nothing => fail in_use(@path)
-    :failed(reason) => fail io.error(@path, reason)
-  }
-
+  (target, _folder, draft) = aside(@path, () => open_draft(@path, overwrite))
   @publish(draft, contents) catch e {
     // A failing disk may have given it the name all the same, and then it's still this game's.
     if is_at(draft, @path) catch _ { false } {
@@ -108,14 +99,36 @@ fn SaveFile.replace(edit self, contents: [u8], overwrite: system.Overwrite) {
   }
 
   (@locked, @contents, @is_durable) = (draft, contents, false)
-  io.sync_parent(target)
+  aside(@path, () => io.sync_parent(target))
   @is_durable = true
 }
 
+// Returns where the path leads, that place's folder, which has to stay open, and a new file there.
+fn open_draft(path: Path, overwrite: system.Overwrite) -> (Path, system.OpenFile, io.File) {
+  if path.display().ends_with("/") { fail io.error(path, :is_folder) }
+  target = file_details.resolve_link(path)
+  name = target.name() else fail io.error(path, :is_folder)
+  folder = match Disk.open_to_change(:path(target)) {
+    :ok(opened) => opened
+    :failed(reason) => fail io.error(path, reason)
+  }
+
+  draft = match Disk.draft(folder, name.bytes, overwrite, none) {
+    :ok(opened) => io.File.of(opened, path.display())
+    // Drafts for a new name take turns.
+    :failed(:busy) if overwrite is :nothing => fail in_use(path)
+    :failed(reason) => fail io.error(path, reason)
+  }
+
+  (target, folder, draft)
+}
+
 fn SaveFile.publish(edit self, draft: io.File, contents: [u8]) {
-  draft.lock(0s)
-  draft.add(contents)
-  draft.sync()
+  aside(@path, () => {
+    draft.lock(0s)
+    draft.add(contents)
+    draft.sync()
+  })
 
   // On a slow disk, there's been time for another game's file to get the name.
   _ = @check_is_mine()
@@ -173,7 +186,13 @@ fn mark_as_only_reader(file: io.File) -> Bool {
 }
 
 fn is_at(file: io.File, path: Path) -> Bool {
-  io.stat(path) is some(named) and named.is_same_file(file.stat())
+  aside(path, () => io.stat(path) is some(named) and named.is_same_file(file.stat()))
+}
+
+// Has another thread make `f`'s calls on files, so that a disk that hangs doesn't freeze the
+// screen.
+fn aside<R: Owned>(path: Path, f: concurrent fn() -> R fails io.Error | Trouble) -> R {
+  cores.without_blocking(f) catch cores.Interrupted(_) { fail io.error(path, :canceled) }
 }
 
 // Only a lock shows that there's another game. Any other call may be `busy` for a slow disk.
