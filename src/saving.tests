@@ -439,6 +439,10 @@ test "steady play isn't called unsaved while the disk keeps up, and is when it d
   play_watched(each(200ms, 400ms, 3s), steps, each(Stop.all))
 }
 
+test "the time that a key waits for the saving counts toward its warning" {
+  play_watched(460ms, [3, 1, 6].map(pause => Step { is_undo: false, pause }), each(Stop.all))
+}
+
 test "a new game on a slow disk can be played at once, and says Not saved until it is" {
   on_a_machine(() => {
     main_host().set_disk_fault(:slow(3s))
