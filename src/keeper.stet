@@ -70,6 +70,7 @@ pub const backlog_changed = tasks.Notify.new()
 
 // What the view and that task tell each other.
 pub shared port Autosave = Backlog {
+  note_key,
   offer,
   close,
   begin_save,
@@ -84,10 +85,11 @@ pub shared port Autosave = Backlog {
 
 type Stage = open | closed | finished
 
-// Each time is that of the oldest change: among those that wait for a save, or in the one under
-// way.
+// Each `since` is the time of the oldest change: among those that wait for a save, or in the one
+// under way.
 pub type Backlog {
   latest: List<u8>,
+  last_key_at: MonotonicTime,
   waiting_since: MonotonicTime?,
   saving_since: MonotonicTime? = none,
   has_failed: Bool = false,
@@ -95,13 +97,16 @@ pub type Backlog {
 }
 
 pub fn Backlog.new(contents: [u8], now: MonotonicTime) -> Backlog {
-  Backlog { latest: contents, waiting_since: now }
+  Backlog { latest: contents, last_key_at: now, waiting_since: now }
 }
 
-fn Backlog.offer(edit self, contents: [u8], now: MonotonicTime) {
+// A change is as old as the key that made it, which may have had to wait.
+fn Backlog.note_key(edit self, now: MonotonicTime) { @last_key_at = now }
+
+fn Backlog.offer(edit self, contents: [u8]) {
   if contents == @latest { return }
   @latest = contents
-  @ask_for_save(now)
+  @ask_for_save(@last_key_at)
 }
 
 // Asks for one more save even if nothing has changed, since the file may have been removed.

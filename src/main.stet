@@ -55,6 +55,8 @@ fn run_view(take state: App) -> (ui.Ending, App) {
   options = ui.Options { uses_mouse: false, redraw_on: keeper.backlog_changed }
   ending = ui.run(edit state, options, (edit draft, edit provider) => with ui.View = edit provider {
     ui.intercept_keys(event => {
+      Autosave.note_key(Clock.monotonic())
+
       // Ctrl-Z stops the saving too, and a game that's suspended may never run again.
       if event is :key(:char('z'), :ctrl) {
         keeper.catch_up(1s)
@@ -74,7 +76,7 @@ fn run_view(take state: App) -> (ui.Ending, App) {
 
     is_unsaved = time_until_warning() == 0s
     view.show(edit draft, is_unsaved)
-    Autosave.offer(save_format.encode(draft), Clock.monotonic())
+    Autosave.offer(save_format.encode(draft))
 
     // This makes the view run again when the warning is due, without a key.
     if not is_unsaved and time_until_warning() is some(left) { _ = ui.every("warning", left) }
