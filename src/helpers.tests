@@ -62,12 +62,21 @@ pub fn best_finish(start: Game) -> Game {
   }
 }
 
-// Returns what a terminal sends for these keys, in which L, R, U and D are the arrows.
+// The tests write the arrow keys as L, R, U and D. This returns what a terminal sends for them.
 pub fn typed(keys: Str) -> Text {
   keys.replace("D", "\x1b[B").replace("L", "\x1b[D").replace("R", "\x1b[C").replace("U", "\x1b[A")
 }
 
+pub table letter_of(way: Direction) -> Str {
+  :left  => "L"
+  :right => "R"
+  :up    => "U"
+  :down  => "D"
+}
+
+pub fn letters_of(ways: [Direction]) -> Text { ways.map(way => letter_of(way)).join("") }
+
 // Each of these gathers the robots of seed 1's first maze, which has 10 to beat.
-pub const the_nine: Text = typed("LDLDLLLLD")
-pub const the_ten: Text = typed("DLLDDLLDLL")
-pub const the_eleven: Text = typed("UDLDLDLLLLD")
+pub const the_nine = "LDLDLLLLD"
+pub const the_ten = "DLLDDLLDLL"
+pub const the_eleven = "UDLDLDLLLLD"

@@ -3,7 +3,7 @@ import sockets { FakeSignals }
 import system { FakeDisk, FakeEnv, FakeLog, FakeStdin, FakeStdout }
 import unix { FakeTerminal }
 import extra/tui
-import ./helpers { the_nine, the_ten }
+import ./helpers { the_nine, the_ten, typed }
 import ./picture { Picture }
 
 fn env_with_home() -> FakeEnv {
@@ -98,6 +98,6 @@ test "practice reads and writes no file" {
   run_as_written()
   Fs.files["/home/ann/.local/state/gather/game"] = copy "hello".bytes
   Env.arguments = each(["--seed", "1"], ["--level", "2"])
-  Stdin.after(1s, "{the_ten}rh{the_nine}nblq")
+  Stdin.after(1s, typed("{the_ten}rh{the_nine}nblq"))
   expect main() == 0 and Fs.changes_tried == 0 and Disk.open.calls.is_empty()
 }

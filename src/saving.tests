@@ -26,15 +26,17 @@ fn frame_of(game: HostProcess) -> tui.Frame {
   screen.frame(0)
 }
 
+fn send(game: HostProcess, keys: Str) { game.type_text(typed(keys)) }
+
 // Returns the text on the screen after these keys are typed, once the robots have come to rest.
 fn press(game: HostProcess, keys: Str) -> ignorable Text {
-  game.type_text(keys)
+  send(game, keys)
   wait(200ms)
   frame_of(game).text()
 }
 
 fn quit(game: HostProcess) {
-  game.type_text("q")
+  send(game, "q")
   expect game.wait_for_exit(1s) == 0
 }
 
@@ -49,7 +51,7 @@ test "I come back to the same game, can undo to its start, and get the same late
   on_a_machine(() => {
     first = start("--save F --level 14 --seed 1")
     at_start = frame_of(first).runs()
-    press(first, typed("LURDL"))
+    press(first, "LURDL")
     left = frame_of(first).runs()
     quit(first)
 
@@ -146,10 +148,10 @@ test "a game that was saved before there was b opens, with no maze to go back to
 test "Ctrl-C, a signal and the end of the input lose nothing" {
   on_a_machine(() => {
     first = start("--save F --seed 1")
-    first.type_text(typed("LD"))
+    send(first, "LD")
     wait(1ms)
     match each(0..4) {
-      0 => first.type_text("\x03")
+      0 => send(first, "\x03")
       1 => first.signal(:hup)
       2 => first.signal(:term)
       else => first.close_input()
@@ -206,7 +208,7 @@ test "with no options, my game is under XDG_STATE_HOME, or else under my home" {
 test "after a kill, my game is there, and a window too small for any maze doesn't change it" {
   on_a_machine(() => {
     first = start("--save F --level 14 --seed 1")
-    left = press(first, typed("LURDL"))
+    left = press(first, "LURDL")
     first.signal(:kill)
     expect first.wait_for_exit(1s) == 137
 
@@ -223,7 +225,7 @@ test "I play on while saving fails, and see Not saved until it works" {
   on_a_machine(() => {
     first = start("--save F --seed 1")
     main_host().set_disk_fault(each(:full, :error))
-    screen = press(first, typed("LD"))
+    screen = press(first, "LD")
     expect screen.contains("Moves 2 ") and screen.contains("Not saved")
     expect refusal("--save F", 1).contains("in use")
 
@@ -246,7 +248,7 @@ test "quitting while unsaved says why, and exits with 1" {
     write_file("/a_file", "")
     game = start(arguments)
     expect press(game, "").contains("Not saved") and press(game, "hh").contains("Moves 1 ")
-    game.type_text(each("q", "\x03"))
+    send(game, each("q", "\x03"))
     expect game.wait_for_exit(1s) == 1
     last_words = game.terminal_output().cut_text("gather: your game wasn't saved: ").1
     expect last_words is some(why) and why.contains(reason)
@@ -260,12 +262,12 @@ test "of games that start and save at the same time, one has the file throughout
     wait(1s)
     [winner] = rivals.filter(game => game.exit_code() != 1) else panic("one should be left")
     for _ in 0..10 {
-      winner.type_text("hhu")
+      send(winner, "hhu")
       late = start_command("--save F", has_terminal: true)
       wait(17ms)
-      winner.type_text("hh")
+      send(winner, "hh")
       expect late.wait_for_exit(1s) == 1
-      winner.type_text("u")
+      send(winner, "u")
     }
 
     expect not press(winner, "").contains("Not saved")
@@ -276,12 +278,12 @@ test "of games that start and save at the same time, one has the file throughout
 test "whatever crashes or fails as I play, the file opens at a move that I made" {
   on_a_machine(() => {
     first = start("--save F --seed 1")
-    press(first, typed("L"))
+    press(first, "L")
     quit(first)
     simulate(() => {
       game = start("--save F")
-      for key in [typed("D"), "q"] {
-        game.type_text(key)
+      for key in ["D", "q"] {
+        send(game, key)
         wait(200ms)
       }
 
@@ -297,11 +299,11 @@ test "whatever crashes or fails as I play, the file opens at a move that I made"
 // Leaves a game in F with 2 moves, which `the_seven` finish with three stars.
 fn save_two_moves() {
   game = start("--save F --seed 1")
-  press(game, typed("LD"))
+  press(game, "LD")
   quit(game)
 }
 
-const the_seven: Text = typed("LDLLLLD")
+const the_seven = "LDLLLLD"
 
 test "on a slow disk I see Not saved, and a hangup or SIGTERM waits for my win to be saved" {
   (signal, exit_code) = each((unix.SignalKind.hup, 129), (:term, 143))
@@ -309,7 +311,7 @@ test "on a slow disk I see Not saved, and a hangup or SIGTERM waits for my win t
     save_two_moves()
     main_host().set_disk_fault(:slow(3s))
     game = start("--save F")
-    game.type_text(the_seven)
+    send(game, the_seven)
     wait(3s)
     screen = frame_of(game).text()
     game.signal(signal)
@@ -328,13 +330,13 @@ test "Not saved comes and goes by itself on a slow disk, and a slow save is no e
     save_two_moves()
     if is_slow { main_host().set_disk_fault(:slow(3s)) }
     game = start("--save F")
-    game.type_text(typed("L"))
+    send(game, "L")
     wait(2s)
     expect frame_of(game).text().contains("Not saved") == is_slow
     wait(8s)
     expect not frame_of(game).text().contains("Not saved")
 
-    game.type_text(typed("Dq"))
+    send(game, "Dq")
     expect game.wait_for_exit(30s) == 0 and not game.terminal_output().contains("gather:")
     expect is_slow or not game.terminal_output().contains("saved")
     expect press(start("--save F"), "").contains("Moves 4 ")
@@ -373,12 +375,12 @@ fn moves_in_file() -> Int {
 // Returns the exit code that's due.
 fn stop_by(game: HostProcess, stop: Stop) -> Int {
   match stop {
-    :quit => game.type_text("q")
-    :ctrl_c => game.type_text("\x03")
+    :quit => send(game, "q")
+    :ctrl_c => send(game, "\x03")
     :hangup => game.signal(:hup)
     :sigterm => game.signal(:term)
     :quit_then_hangup => {
-      game.type_text("q")
+      send(game, "q")
       if game.wait_for_exit(1ms) is not none { return 0 }
       game.signal(:hup)
     }
@@ -399,13 +401,7 @@ fn play_watched(sync_time: Duration, steps: [Step], stop: Stop) {
     game = start("--save F")
     var watcher = Watcher { game, screen: tui.Pane.new(80, 24, 0), counts: [2] }, moves = 2
     for step in steps {
-      game.type_text(
-        if step.is_undo {
-          "u"
-        } else {
-          typed(if moves % 2 == 0 { "R" } else { "L" })
-        }
-      )
+      send(game, if step.is_undo { "u" } else if moves % 2 == 0 { "R" } else { "L" })
       moves = if step.is_undo { max(moves - 1, 0) } else { moves + 1 }
       for _ in 0..step.pause {
         watcher.watch(moves)
@@ -449,7 +445,7 @@ test "a new game on a slow disk can be played at once, and says Not saved until 
     game = start(each("--save F", "HOME=/home/ann"))
     wait(1s)
     expect frame_of(game).text().contains("Not saved")
-    game.type_text("hh")
+    send(game, "hh")
     wait(1s)
     expect frame_of(game).text().contains("Moves 1 ")
     wait(60s)
@@ -463,7 +459,7 @@ test "a signal waits 30 seconds for the last save, and q as long as it takes" {
     save_two_moves()
     main_host().set_disk_fault(:slow(40s))
     game = start("--save F")
-    press(game, typed("L"))
+    press(game, "L")
     stop = each(Stop.quit, :hangup, :sigterm)
     exit_code = stop_by(game, stop)
     expect game.wait_for_exit(29s) is none
@@ -478,10 +474,10 @@ test "a disk that stops answering doesn't freeze my game, or keep Not saved from
     save_two_moves()
     game = start("--save F")
     main_host().set_disk_fault(:stalled("F"))
-    game.type_text(typed("L"))
+    send(game, "L")
     wait(1100ms)
     expect frame_of(game).text().contains("Not saved")
-    expect press(game, typed("D")).contains("Moves 4 ")
+    expect press(game, "D").contains("Moves 4 ")
 
     main_host().set_disk_fault(:ok)
     expect not press(game, "").contains("Not saved") and moves_in_file() == 4
@@ -513,7 +509,7 @@ test "a slow save doesn't land on a file that another game has opened meanwhile"
     backup = read_file_bytes("F") else panic("it wasn't saved")
     main_host().set_disk_fault(:slow(3s))
     first = start("--save F")
-    press(first, typed("L"))
+    press(first, "L")
 
     // A program that syncs folders puts a new file at the name.
     main_host().run_function(() => io.save("F", backup, durable: false) catch e { panic("{e}") })
@@ -531,7 +527,7 @@ test "a slow save doesn't land on a file that another game has opened meanwhile"
 test "Backspace undoes a move, whichever byte the terminal sends for it" {
   on_a_machine(() => {
     game = start("TERM={each("vt100", "xterm-256color")} --seed 1")
-    press(game, typed("LD"))
+    press(game, "LD")
     for (key, moves) in [("\x08", 1), ("\x7f", 0)] {
       screen = press(game, key)
       expect screen.contains("Moves {moves} ") and not screen.contains("Hint")

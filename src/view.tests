@@ -1,17 +1,8 @@
 // A Session runs the view with no terminal.
 import random
 import ./contrast
-import ./helpers { best_finish, the_eleven, the_nine, the_ten, typed }
+import ./helpers { best_finish, letter_of, letters_of, the_eleven, the_nine, the_ten, typed }
 import ./picture { Grid, Picture, Place }
-
-const right = "\x1b[C"
-
-table arrow_bytes(way: Direction) -> Str {
-  :up    => "\x1b[A"
-  :down  => "\x1b[B"
-  :right => "\x1b[C"
-  :left  => "\x1b[D"
-}
 
 type Player { state: App, session: ui.Session, is_unsaved: Bool = false }
 
@@ -26,18 +17,18 @@ fn Player.look(edit self, after: Duration) -> ignorable Frame {
   })
 }
 
+fn Player.send(edit self, keys: Str) { @session.send_keys(typed(keys)) }
+
 // Returns the text on the screen after these keys are typed, once the robots have come to rest.
 fn Player.press(edit self, keys: Str) -> ignorable Text {
-  @session.send_keys(keys)
+  @send(keys)
   @look(0s)
   @look(slide_time).text()
 }
 
 fn Player.picture(edit self) -> Picture { Picture(@look(0s)) }
 
-fn Player.solution_keys(self) -> Text {
-  @state.game.puzzle.solution.map(way => arrow_bytes(way)).join("")
-}
+fn Player.solution_keys(self) -> Text { letters_of(@state.game.puzzle.solution) }
 
 test "a new puzzle shows twelve robots, the score and the keys" {
   var player = Player.new()
@@ -50,16 +41,16 @@ test "a new puzzle shows twelve robots, the score and the keys" {
 test "each arrow moves the robots its way" {
   way = each(Direction.all)
   var player = Player.new()
-  expect player.press(arrow_bytes(way)).contains("Moves 1") and player.state.game.moves == [way]
+  expect player.press(letter_of(way)).contains("Moves 1") and player.state.game.moves == [way]
 }
 
 test "undo and restart bring back earlier screens" {
   var player = Player.new()
   start = player.press("")
-  after_one = player.press(right)
-  expect player.press(right) != after_one
+  after_one = player.press("R")
+  expect player.press("R") != after_one
   expect player.press(each("u", "\x7f")) == after_one
-  expect player.press("{right}rr") == start
+  expect player.press("Rrr") == start
   expect player.press("u") == start
 }
 
@@ -71,14 +62,14 @@ test "a finish is compared with the count to beat" {
 
 test "the verdict says by how much the count was beaten or missed" {
   var player = Player.new()
-  player.press("{right}\x1b[D".repeat(6))
+  player.press("RL".repeat(6))
   player.press("hh".repeat(player.state.game.hints_to_finish()))
   made = player.state.game.moves.size
   expect player.press("").contains("Gathered in {made} moves! That's {made - 10} over the count.")
 
   player.press("r")
   best = best_finish(player.state.game).moves
-  screen = player.press(best.map(way => arrow_bytes(way)).join(""))
+  screen = player.press(letters_of(best))
   expect screen.contains("You beat the count by {10 - best.size}!")
 }
 
@@ -86,7 +77,7 @@ test "a window that's too small says so, and takes no moves until it grows" {
   var player = Player.new()
   start = player.press("")
   player.session.resize((40, 8))
-  expect player.press(right).contains("Enlarge the window")
+  expect player.press("R").contains("Enlarge the window")
   player.session.resize((80, 24))
   expect player.press("") == start
 }
@@ -108,8 +99,7 @@ test "the robots can be moved exactly if the window is at least 17 by 10" {
 test "the move count turns to a warning once it's over the count to beat" {
   var player = Player.new()
   for made in 1..=12 {
-    expect player.press(arrow_bytes(if made % 2 == 1 { :right } else { :left }))
-      .contains("Moves {made} ")
+    expect player.press(if made % 2 == 1 { "R" } else { "L" }).contains("Moves {made} ")
     warnings = player.look(0s).runs()[0].filter(run => run.style.color == palette.warning)
     expect warnings.map(run => run.text).join("") == (if made > 10 { "{made}" } else { "" })
   }
@@ -129,20 +119,20 @@ test "a hint is shown without moving, and asking again plays it" {
 
 test "a hint goes away when the robots move" {
   var player = Player.new()
-  expect hinted_way(player.press("{right}h")) is not none
-  expect hinted_way(player.press(each(right, "u", "r"))) is none
+  expect hinted_way(player.press("Rh")) is not none
+  expect hinted_way(player.press(each("R", "u", "r"))) is none
 }
 
 test "after wandering, the hints on the screen count down to a finish" (wandering: [Direction; 8]) {
   var player = Player.new(size: (40, 12))
-  player.press(wandering.map(way => arrow_bytes(way)).join(""))
+  player.press(letters_of(wandering))
   for left in reverse 1..=player.state.game.hints_to_finish() {
     way = hinted_way(player.press("h")) else panic("there's no hint")
     expect player.state.hint?.moves_left == left
     player.session.resize((80, 12))
     expect player.press("").contains("hints finish in {left} move")
     player.session.resize((40, 12))
-    player.press(arrow_bytes(way))
+    player.press(letter_of(way))
   }
 
   expect player.press("h").contains("Gathered in")
@@ -157,7 +147,7 @@ test "a finish earns three stars under the count, two at it and one over it" {
 
 test "after a hint, every finish of that maze earns one star, and the next maze starts clean" {
   var player = Player.new()
-  expect player.press(each("hr", "hhu", "{right}hnrr")).contains("Hinted")
+  expect player.press(each("hr", "hhu", "Rhnrr")).contains("Hinted")
   for (keys, verdict) in [(the_nine, "by 1! ★☆☆"), (the_ten, "matched the count. ★☆☆")] {
     screen = player.press("r{keys}")
     expect screen.contains(verdict) and screen.contains("Hinted")
@@ -177,13 +167,13 @@ test "h costs nothing when it shows no hint" {
 
 test "a margin of two digits and its stars fit the narrowest window" {
   var player = Player.new(level: 14, size: (17, 24))
-  expect player.press(typed("RURDRUURULLDRDLLDDDLRDDLD")).contains("Beat by 13! ★★★")
+  expect player.press("RURDRUURULLDRDLLDDDLRDDLD").contains("Beat by 13! ★★★")
 }
 
 test "Enter opens the next level, but only after a finish" {
   var player = Player.new()
   expect player.press("\r").contains("Level 1")
-  expect player.press("{player.solution_keys()}").contains("Enter next level")
+  expect player.press(player.solution_keys()).contains("Enter next level")
   expect player.press("\r").contains("Level 2   Moves 0   To beat 14   Stacks 12")
 }
 
@@ -196,15 +186,15 @@ test "n gives another maze of the same level" {
 
 test "a maze that's under way is only dropped by two presses of n" {
   var player = Player.new()
-  expect player.press("{right}n").contains("Press n again")
-  expect player.press("{right}n").contains("Moves 2")
+  expect player.press("Rn").contains("Press n again")
+  expect player.press("Rn").contains("Moves 2")
   expect player.press("n").contains("Moves 0")
 }
 
 test "r asks before it drops my moves, and r and n replace each other's question" {
   var player = Player.new(level: 14)
   start = player.press("")
-  asked = player.press(typed("LURDLr"))
+  asked = player.press("LURDLr")
   expect asked.contains("Moves 5 ") and asked.contains("Press r again")
   undone = player.press("u")
   expect undone.contains("Moves 4 ") and not undone.contains("again")
@@ -220,7 +210,7 @@ test "one r is enough with no moves or after a finish, and a small window hides 
   var player = Player.new()
   start = player.press("")
   expect player.press("r") == start and player.press("{the_nine}r") == start
-  asked = player.press(typed("Lr"))
+  asked = player.press("Lr")
   expect asked.contains("Moves 1 ") and asked.contains("Press r again")
 
   player.session.resize(each((16, 9), (17, 10)))
@@ -253,7 +243,7 @@ const five_moves = [Direction.left, :up, :right, :down, :left]
 
 fn five_moves_into_level_14() -> Player {
   var player = Player.new(level: 14)
-  for way in five_moves { player.press(arrow_bytes(way)) }
+  for way in five_moves { player.press(letter_of(way)) }
   player
 }
 
@@ -334,12 +324,12 @@ test "a hinted finish in fewer moves doesn't replace an unaided one" {
 
 test "the game's keys do nothing in the list, and Enter asks before it drops my maze" {
   var player = Player.new()
-  before = player.press("{the_nine}\r{typed("L")}")
+  before = player.press("{the_nine}\rL")
   expect before.contains("Level 2   Moves 1 ") and not before.contains("Hinted")
   expect rows_in(player.press("l"))[1] == "> Level 2  ☆☆☆"
-  expect player.press("{right}urhn{each("l", "\x1b")}") == before
+  expect player.press("Rurhn{each("l", "\x1b")}") == before
 
-  asked = player.press(typed("lUU\r"))
+  asked = player.press("lUU\r")
   expect asked.contains("Press Enter again") and rows_in(asked)[0].starts_with("> Level 1 ")
   fresh = player.press("\r")
   expect fresh.contains("Level 1   Moves 0") and fresh != Player.new().look(0s).text()
@@ -348,41 +338,32 @@ test "the game's keys do nothing in the list, and Enter asks before it drops my 
 
 test "any other key cancels the list's question" {
   var player = Player.new()
-  expect player.press("{right}l\r").contains("Enter again")
-  key: Text = each(typed("U"), typed("D"), right, "x", "n", "b", "\t", "\x7f", "\x1b[5~", "ll")
+  expect player.press("Rl\r").contains("Enter again")
+  key = each("U", "D", "R", "x", "n", "b", "\t", "\x7f", "\x1b[5~", "ll")
   expect not player.press(key).contains("Enter again")
   expect player.press("\r").contains("Enter again") and player.state.game.moves.size == 1
 }
 
 test "the list doesn't answer the question of r, n or b, nor they the list's" {
   var player = Player.new()
-  player.press(
-    each(
-      "{right}rl\r",
-      "{right}l\rlr",
-      "{right}nl\r",
-      "{right}l\rln",
-      "n{right}bl\r",
-      "n{right}l\rlb",
-    )
-  )
+  player.press(each("Rrl\r", "Rl\rlr", "Rnl\r", "Rl\rln", "nRbl\r", "nRl\rlb"))
   expect player.state.game.moves.size == 1
 }
 
 test "q quits from the list" {
   var player = Player.new()
-  player.press(each("lq", "{right}l\rq"))
+  player.press(each("lq", "Rl\rq"))
   expect player.session.has_quit()
 }
 
 test "the list scrolls in the smallest window" {
   var player = Player.new(level: 14, size: (17, 10))
-  var screen = player.press(typed("lD"))
+  var screen = player.press("lD")
   for selected in reverse 1..=14 {
     levels_shown = rows_in(screen).flat_map(row => numbers_in(row))
     expect rows_in(screen).has("> Level {selected}  ☆☆☆")
     expect levels_shown == List.filled_by(6, passed => levels_shown[0] + passed)
-    screen = player.press(typed("U"))
+    screen = player.press("U")
   }
 
   expect rows_in(screen)[0] == "> Level 1  ☆☆☆"
@@ -434,7 +415,7 @@ test "only the last maze is remembered, and going back uses up none of those to 
 
 test "b asks before it leaves a maze that's under way, and b and n replace each other's question" {
   var player = Player.new(level: 14)
-  player.press(typed("nL"))
+  player.press("nL")
   under_way = player.picture()
   for key in ["b", "n", "b"] {
     screen = player.press(key)
@@ -450,7 +431,7 @@ test "b does nothing in the list, and brings back the maze that I left by it" {
   var player = Player.new()
   second = player.press("{the_nine}\r")
   expect player.press("l") == player.press("b")
-  expect player.press(typed("U\r")).contains("Level 1   Moves 0")
+  expect player.press("U\r").contains("Level 1   Moves 0")
   expect player.press("b") == second and second.contains("Level 2   Moves 0   To beat 14")
 }
 
@@ -472,7 +453,7 @@ test "b does nothing in a window that's too small for either maze" {
 test "b's question is hidden and can't be answered while the maze that I left doesn't fit" {
   var player = Player.new(level: 14)
   player.session.resize((40, 12))
-  unasked = player.press("n{right}")
+  unasked = player.press("nR")
   player.session.resize((80, 24))
   asked = player.press("b")
   player.session.resize((40, 12))
@@ -525,7 +506,7 @@ test "a window that's too small says Not saved too, if it has a line to spare" {
 test "robots slide to their squares, and then the screen rests" {
   var player = Player.new()
   start = player.press("")
-  player.session.send_keys(right)
+  player.send("R")
   player.look(0s)
   midway = player.look(slide_time / 2).text()
   expect player.session.next_timeout() is not none
@@ -557,7 +538,7 @@ test "during a slide, nothing changes outside the paths of the stacks that can m
   for way in [Direction.left, :up, :right, :down, :down, :left] {
     before = player.look(slide_time)
     (resting, allowed) = (picture.cells_of(before), lanes(before, way))
-    player.session.send_keys(arrow_bytes(way))
+    player.send(letter_of(way))
 
     // It starts from where the robots stood.
     expect Picture(player.look(0s)) == Picture(before)
@@ -572,7 +553,7 @@ test "during a slide, nothing changes outside the paths of the stacks that can m
 
 test "undo, restart, a new maze and going back cut a slide short" {
   var player = Player.new()
-  player.session.send_keys(each("{right}u", "{right}rr", "{right}nn", "n{right}bb"))
+  player.send(each("Ru", "Rrr", "Rnn", "nRbb"))
   at_once = player.look(0s).text()
   expect player.look(slide_time / 2).text() == at_once and player.press("") == at_once
 }
@@ -587,16 +568,7 @@ test "the walls change color at a finish, and then the screen rests" {
 
 test "every screen can be read, whether the terminal has 16 colors or millions" {
   var player = Player.new(size: each((80, 24), (25, 12), (16, 9)))
-  for keys in [
-    "",
-    "h",
-    right,
-    "n",
-    "\x1b[D{right}".repeat(6),
-    "hh".repeat(30),
-    "l",
-    "\r{right}l\r",
-  ] {
+  for keys in ["", "h", "R", "n", "LR".repeat(6), "hh".repeat(30), "l", "\rRl\r"] {
     player.press(keys)
     contrast.check(player.look(0s))
   }
@@ -639,7 +611,7 @@ fn numbers_in(line: Str) -> List<Int> {
 
 test "a narrow window shows the whole of the count to beat, and of the margin" {
   var player = Player.new(size: (30, 12))
-  player.press("{right}\x1b[D".repeat(10))
+  player.press("RL".repeat(10))
   lines = player.press("hh".repeat(player.state.game.hints_to_finish())).lines()
   expect (player.state.game.moves.size, player.state.game.puzzle.count_to_beat()) == (29, 10)
   expect numbers_in(lines[0]) == [1, 29, 10]
@@ -663,7 +635,7 @@ test "each move does what the walls on the screen say, all the way to a finish" 
     way = (if is_wandering { rng.choice(Direction.all) } else { player.state.game.hint() })
       else panic("there's no move")
     expected = seen.moved(way)
-    player.press(arrow_bytes(way))
+    player.press(letter_of(way))
     seen = player.picture()
     expect seen == expected and seen.stacks.values().sum() == 12
   }
@@ -693,7 +665,7 @@ fn Player.follow_colors(edit self, edit robots: List<Followed>, way: Direction) 
   seen = Picture(before)
   for edit robot in robots { robot.square = seen.step(robot.square, way) }
 
-  @session.send_keys(arrow_bytes(way))
+  @send(letter_of(way))
   @look(0s)
   expect body_colors(@look(slide_time / 2)) == body_colors(before)
 
@@ -879,7 +851,7 @@ fn Model.act(edit self, edit player: Player, action: Action) {
 
 fn key_for(action: Action) -> Str? {
   match action {
-    :arrow(way) => arrow_bytes(way)
+    :arrow(way) => letter_of(way)
     :undo => "u"
     :restart => "r"
     :hint => "h"
@@ -911,7 +883,7 @@ fn Model.act_in_list(edit self, edit player: Player, action: Action, selected: I
 fn Model.act_in_maze(edit self, edit player: Player, action: Action) {
   match action {
     :arrow(way) => {
-      player.press(arrow_bytes(way))
+      player.press(letter_of(way))
       if @can_see() { @move(way) }
     }
     :undo => {
@@ -1203,24 +1175,14 @@ test "the screen agrees with the model when each key is pressed in the list" {
 }
 
 test "no window too small for any maze offers one, or lets a key change the game" {
-  lead_in: Text = each(
-    "",
-    right,
-    "{right}h",
-    "{right}n",
-    "{right}r",
-    "hh".repeat(10),
-    "{right}l\r",
-    "n",
-    "n{right}b",
-  )
+  lead_in: Text = each("", "R", "Rh", "Rn", "Rr", "hh".repeat(10), "Rl\r", "n", "nRb")
   var player = Player.new(), never_shrunk = Player.new()
   before = player.press(lead_in)
   never_shrunk.press(lead_in)
   for width in 0..=28 {
     for height in 0..=(if width < 17 { 11 } else { 9 }) {
       player.session.resize((width, height))
-      player.press("n\r{right}hurnbl")
+      player.press("n\rRhurnbl")
       check_no_room(player.look(0s))
     }
   }
