@@ -20,6 +20,23 @@ with Env = env_with_home(),
   Stdout, Console = FakeStdout.new(),
   Terminal = FakeTerminal.new()
 
+// Returns all that one run draws before it's told to quit.
+fn output_with(arguments: List<Text>, keys: Str = "") -> List<u8> {
+  Env.arguments = arguments
+  Stdout.out.clear()
+  if not keys.is_empty() { Stdin.after(500ms, typed(keys)) }
+  Stdin.after(1s, "q")
+  expect main() == 0
+  Stdout.out
+}
+
+// The last screen is the one before the program puts the terminal back.
+fn last_screen(output: [u8]) -> tui.Pane {
+  var screen = tui.Pane.new(Terminal.columns, Terminal.rows, 0)
+  _ = screen.push(output.cut_bytes("\x1b[?1049l").0)
+  screen
+}
+
 test "q quits, and the terminal is put back" {
   // If the q were lost, the program would rightly keep running.
   run_as_written()
@@ -47,15 +64,6 @@ test "it says so if there's no terminal" {
   expect Fs.files.is_empty()
 }
 
-// Returns all that one run draws before it's told to quit.
-fn output_with(arguments: List<Text>) -> List<u8> {
-  Env.arguments = arguments
-  Stdout.out.clear()
-  Stdin.after(1s, "q")
-  expect main() == 0
-  Stdout.out
-}
-
 test "each practice has a fresh maze, unless it's given a seed" {
   run_as_written()
   expect output_with(["--level", "1"]) != output_with(["--level", "1"])
@@ -69,11 +77,7 @@ test "the first maze is of the level that's asked for, and fits the terminal" {
 
   // A Picture counts squares by the floor's colors, and without these there are none.
   Env.vars = Map.of_pairs([("TERM", "xterm-256color"), ("COLORTERM", "truecolor")])
-  drawn = output_with(["--level", "9"])
-
-  // The last frame is the one before the program leaves the alternate screen.
-  var screen = tui.Pane.new(45, 14, 0)
-  _ = screen.push(drawn.cut_bytes("\x1b[?1049l").0)
+  screen = last_screen(output_with(["--level", "9"]))
   seen = Picture(screen.frame(0))
   expect (seen.columns, seen.rows, seen.stacks.size) == (11, 5, 12)
   expect screen.frame(0).text().contains("Level 9   Moves 0")
@@ -87,11 +91,19 @@ test "a level that doesn't exist is refused" {
 test "the labels aren't dark blue on black where there are only 16 colors" {
   run_as_written()
   Env.vars["TERM"] = each("linux", "screen", "xterm")
-  var screen = tui.Pane.new(80, 24, 0)
-  _ = screen.push(output_with([]).cut_bytes("\x1b[?1049l").0)
+  screen = last_screen(output_with([]))
   label =
     screen.row(0).first_where(run => run.text.contains("To beat")) else panic("there's no score")
   expect (label.style.color, label.style.background) != (:blue, :black)
+}
+
+test "Backspace undoes a move, whichever byte the terminal sends for it" {
+  run_as_written()
+  Env.vars["TERM"] = each("vt100", "xterm-256color")
+  for (keys, moves) in [("LD\x08", 1), ("LD\x08\x7f", 0)] {
+    screen = last_screen(output_with(["--seed", "1"], keys)).frame(0).text()
+    expect screen.contains("Moves {moves} ") and not screen.contains("Hint")
+  }
 }
 
 test "practice reads and writes no file" {
