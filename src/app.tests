@@ -4,7 +4,7 @@ import ./maze
 
 const room = Room { columns: 19, rows: 10 }
 
-fn App.finish(edit self) {
+fn App.play_solution(edit self) {
   for way in copy @game.puzzle.solution { @move(way, 0s) }
 }
 
@@ -12,7 +12,7 @@ test "each level that's won opens a harder one, up to the hardest" {
   var state = App.new(1, 1, room)
   for level in 2..=levels.hardest_level {
     before = state.game.puzzle.count_to_beat()
-    state.finish()
+    state.play_solution()
     state.next_level(room)
     expect state.level == level and state.game.puzzle.count_to_beat() > before
   }
@@ -29,7 +29,7 @@ test "a new maze is never one that was offered before" {
 
 test "a result is recorded at the finishing move, and nothing takes it back" {
   var state = App.new(1, 1, room)
-  state.finish()
+  state.play_solution()
   state.undo()
   state.ask_to_restart()
   state.ask_to_restart()

@@ -42,7 +42,7 @@ test "a longer way round is over the count" {
   expect game.outcome() == :over
 }
 
-type Action = go(Direction) | back | again
+type Action = go(Direction) | undo | restart
 
 test "undo and restart agree with a list of positions, and hints still finish" (
   seed: Int,
@@ -53,11 +53,11 @@ test "undo and restart agree with a list of positions, and hints still finish" (
   for action in actions {
     match action {
       :go(way) => if game.move(way) { positions.push(game.robots) }
-      :back => {
+      :undo => {
         game.undo()
         positions.truncate(max(positions.size - 1, 1))
       }
-      :again => {
+      :restart => {
         game.restart()
         positions.truncate(1)
       }

@@ -4,6 +4,9 @@ import fcntl, os, pty, re, select, struct, subprocess, termios, time
 ARROWS = str.maketrans({"U": "\x1b[A", "D": "\x1b[B", "R": "\x1b[C", "L": "\x1b[D"})
 PATIENCE = 30
 
+# A shell goes on to its next command when a job is suspended, and this one then kills the job.
+KILLED_IF_SUSPENDED = ["/bin/sh", "-mc", '"$0" "$@"; kill -9 %1; wait']
+
 
 class Game:
     def __init__(self, *arguments, under=(), **variables):

@@ -2,7 +2,7 @@
 # Runs the built program, PROGRAM, on real terminals and a real disk, for what a simulated machine
 # can't show: kills, a closed terminal, Ctrl-Z, and locks between processes.
 import contextlib, os, random, resource, shutil, time
-from playing import PATIENCE, Game, expect_saved
+from playing import KILLED_IF_SUSPENDED, PATIENCE, Game, expect_saved
 
 
 def kill_after_a_second(game):
@@ -24,9 +24,8 @@ for name, stop in {
         game.process.wait(PATIENCE)
     expect_saved(name, "Moves 5   To beat 139")
 
-# A shell goes on to its next command when a job is suspended, and this one then kills the job.
-shell = ["/bin/sh", "-mc", '"$0" "$@"; kill -9 %1; wait']
-with Game("--save", "suspended", "--seed", "1", under=shell) as game:
+# Ctrl-Z saves first, since a game that's suspended may never run again.
+with Game("--save", "suspended", "--seed", "1", under=KILLED_IF_SUSPENDED) as game:
     game.wait_for("Moves 0")
     game.press("LD\x1a")
     game.exit_code()

@@ -1,7 +1,7 @@
 #!/usr/bin/env python3
 # Stops the built program while a real disk is behind. strace makes each sync take 3 s.
 import os, shutil, signal, subprocess, sys
-from playing import PATIENCE, Game, expect_saved, save_two_moves
+from playing import KILLED_IF_SUSPENDED, PATIENCE, Game, expect_saved, save_two_moves
 
 strace = shutil.which("strace")
 slowly = [strace, "-Df", "-o", "/dev/null", "-e", "inject=fsync,fdatasync:delay_enter=3s"]
@@ -24,8 +24,7 @@ expect_saved("closed", "Moves 9 ")
 
 # Ctrl-Z takes the game's screen away, so the warning has to be left at the shell.
 save_two_moves("suspended")
-shell = ["/bin/sh", "-mc", '"$0" "$@"; kill -9 %1; wait']
-with Game("--save", "suspended", under=shell + slowly) as game:
+with Game("--save", "suspended", under=KILLED_IF_SUSPENDED + slowly) as game:
     game.wait_for("Moves 2 ")
     game.press("L\x1a")
     game.exit_code()
