@@ -1,10 +1,11 @@
 // When the game is saved, and when it says "Not saved", on simulated disks that are slow or fail.
+import io
 import unix
 import extra/tui
 import server/scenarios { HostProcess, main_host, wait, write_file }
 import ./machine {
-  Stop, frame_of, moves_in_file, on_a_machine, press, quit, refusal, save_two_moves, send, start,
-  stop_by, the_seven,
+  Stop, frame_of, last_words, moves_in_file, on_a_machine, press, quit, refusal, save_two_moves,
+  send, start, stop_by, the_seven,
 }
 
 with scenarios
@@ -70,6 +71,18 @@ test "q, Ctrl-C, a signal and the end of the input lose nothing" {
   })
 }
 
+test "a file that's removed while I play nothing is written again as I quit, without a word" {
+  on_a_machine(() => {
+    save_two_moves()
+    game = start("--save F")
+    main_host().run_function(() => io.remove("F") catch e { panic("{e}") })
+    wait(3s)
+    quit(game)
+    expect not game.terminal_output().contains("Not saved") and last_words(game) == ""
+    expect moves_in_file() == 2
+  })
+}
+
 test "I play on while saving fails, and see Not saved until it works" {
   on_a_machine(() => {
     first = start("--save F --seed 1")
@@ -99,8 +112,18 @@ test "quitting while unsaved says why, and exits with 1" {
     expect press(game, "").contains("Not saved") and press(game, "hh").contains("Moves 1 ")
     send(game, each("q", "\x03"))
     expect game.wait_for_exit(1s) == 1
-    last_words = game.terminal_output().cut_text("gather: your game wasn't saved: ").1
-    expect last_words is some(why) and why.contains(reason)
+    expect last_words(game).strip_prefix("gather: your game wasn't saved: ") is some(why)
+      and why.contains(reason)
+  })
+}
+
+test "SIGTERM while unsaved says why, and still ends the program by that signal" {
+  on_a_machine(() => {
+    game = start("--save missing/G --seed 1")
+    press(game, "L")
+    game.signal(:term)
+    expect game.wait_for_exit(1s) == 143
+    expect last_words(game) == `gather: your game wasn't saved: "missing/G": no such file or folder`
   })
 }
 
@@ -172,6 +195,25 @@ test "a new game on a slow disk can be played at once, and says Not saved until 
     wait(60s)
     expect not frame_of(game).text().contains("Not saved")
     quit(game)
+  })
+}
+
+test "while quitting waits for a slow save, my game stays on show and takes no keys" {
+  on_a_machine(() => {
+    save_two_moves()
+    main_host().set_disk_fault(:slow(3s))
+    game = start("--save F")
+    send(game, "Lq")
+    wait(2s)
+    waiting = frame_of(game).text()
+    expect waiting.contains("Moves 3 ") and waiting.contains("Not saved") and waiting.contains("█")
+    for key in ["D", "u", "h", "q", "\x03"] {
+      expect press(game, key) == waiting and game.exit_code() is none
+    }
+
+    expect game.wait_for_exit(30s) == 0
+    reopened = press(start("--save F"), "")
+    expect reopened.contains("Moves 3 ") and not reopened.contains("Hinted")
   })
 }
 

@@ -35,6 +35,11 @@ pub fn quit(game: HostProcess) {
   expect game.wait_for_exit(1s) == 0
 }
 
+// Returns what it printed once it had put the terminal back.
+pub fn last_words(game: HostProcess) -> Text {
+  (game.terminal_output().cut_text("\x1b[?1049l").1 else panic("it's still on show")).trim()
+}
+
 // Expects a run to end at once with this code, and returns the one line that it printed.
 pub fn refusal(arguments: Str, exit_code: Int) -> Text {
   game = start(arguments)

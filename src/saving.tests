@@ -168,6 +168,18 @@ test "with no options, my game is under XDG_STATE_HOME, or else under my home" {
   })
 }
 
+test "--seed takes any 64-bit number, and one out of range makes no file" {
+  on_a_machine(() => {
+    for seed in ["18446744073709551616", "-1"] {
+      expect refusal("--save G --seed {seed}", 2).contains("--seed")
+      expect read_file_bytes("G") is none
+    }
+
+    game = start("--save G --seed 18446744073709551615")
+    expect press(game, "").contains("Level 1   Moves 0   To beat 10 ")
+  })
+}
+
 test "a file that's in use, damaged or not a saved game is named and left alone" {
   on_a_machine(() => {
     first = start("--save F")
