@@ -1,4 +1,6 @@
 // The state of the interface, and what the player can do to it. There are no ports here.
+part app_saved
+
 import bytes { Bytes }
 import random { Rng }
 import ./game { Game }
@@ -20,7 +22,8 @@ pub type Question = restart | new_maze | go_back
 // A maze that I've left. Its moves are gone, but a hint's cost stays with it.
 pub data LeftMaze { level: Level, puzzle: Puzzle, is_hinted: Bool }
 
-// `is_confirming` is whether the list has asked for Enter again.
+// `is_confirming` is whether the list has asked for Enter again. That isn't a Question, since it
+// mustn't replace one, or a hint: closing the list brings those back.
 pub data LevelList { selected: Level, is_confirming: Bool = false }
 
 pub type App {
@@ -65,11 +68,9 @@ pub type App {
   }
 
   // Unless I've been asked, no action takes more than my last move from an unfinished maze. The two
-  // private helpers are covered through the actions that call them.
+  // helpers that are excepted are covered through the actions that call them.
   claim every method except [begin, switch_to] {
-    if old @game.moves.size > 0
-        and not (old @game.robots).are_gathered()
-        and not (old self).is_asking() {
+    if (old self).has_work_to_lose() and not (old self).is_asking() {
       identical(@game.puzzle, old @game.puzzle) and @game.moves.size >= old @game.moves.size - 1
     }
   }
@@ -118,6 +119,20 @@ spec fn App.begins(self, level: Int, room: Room) -> Bool {
     and levels.is_fit_to_offer(@game.puzzle, room)
 }
 
+// The claims don't use `Game.is_under_way`, so that they'd catch a slip in it.
+spec fn App.has_work_to_lose(self) -> Bool {
+  @game.moves.size > 0 and not @game.robots.are_gathered()
+}
+
+spec fn App.must_ask(self, question: Question) -> Bool {
+  @has_work_to_lose() and @question != question
+}
+
+// The game is as it was, and this question is on show in place of any hint.
+spec fn App.has_only_asked(self, before: App, question: Question) -> Bool {
+  @continues(before, before.game.moves) and @question == question and @hint is none
+}
+
 spec fn App.is_asking(self) -> Bool {
   @question is not none or (@list is some(open) and open.is_confirming)
 }
@@ -136,77 +151,6 @@ pub fn App.new(seed: u64, level: Level, room: Room) -> App {
   var rng = random.new(seed)
   offered = levels.fresh_puzzle(edit rng, level, room)
   App { level, game: Game.new(offered), progress: Progress.new(level), rng }
-}
-
-// What's kept between runs. The count to beat and the robots' places are worked out again from it.
-pub data Saved {
-  level: Level,
-  progress: Progress,
-  ground: Maze,
-  start: Robots,
-  moves: List<Direction>,
-  is_hinted: Bool,
-  rng: Rng,
-  left: SavedLeftMaze? = none,
-}
-
-pub data SavedLeftMaze { level: Level, ground: Maze, start: Robots, is_hinted: Bool }
-
-pub Saved is Bytes { is_saved = true }
-
-pub fn App.saved(self) -> Saved {
-  Saved {
-    level: @level,
-    progress: @progress,
-    ground: @game.puzzle.gaps.maze,
-    start: @game.puzzle.start,
-    moves: @game.moves,
-    is_hinted: @game.is_hinted,
-    rng: @rng,
-    left: @left.map(left => SavedLeftMaze {
-      level: left.level,
-      ground: left.puzzle.gaps.maze,
-      start: left.puzzle.start,
-      is_hinted: left.is_hinted,
-    }),
-  }
-}
-
-// Returns none for a game that this program can't have saved.
-pub fn App.resume(saved: Saved) -> App? {
-  game = Game.resume(try solve_again(saved.ground, saved.start), saved.moves, saved.is_hinted)
-  furthest = saved.progress.furthest
-  if saved.level > furthest or (saved.level == furthest and game.robots.are_gathered()) {
-    return none
-  }
-
-  var left: LeftMaze? = none
-  if saved.left is some(kept) {
-    if kept.level > furthest { return none }
-    solved = try solve_again(kept.ground, kept.start)
-    left = LeftMaze { level: kept.level, puzzle: solved, is_hinted: kept.is_hinted }
-  }
-
-  App { level: saved.level, game, progress: saved.progress, left, rng: saved.rng }
-}
-
-fn solve_again(ground: Maze, start: Robots) -> Puzzle? {
-  if not start.are_in(ground) or start.are_gathered() { return none }
-  Puzzle.solved(ground, start)
-}
-
-// Whatever game is saved, it opens again, and all is as it was but for what was on show.
-pub proof fn coming_back_changes_nothing(before: App) {
-  claim if App.resume(before.saved()) returns opened {
-    opened is some(back)
-      and back.level == before.level
-      and identical(back.game, before.game)
-      and identical(back.progress, before.progress)
-      and identical(back.left, before.left)
-      and identical(back.rng, before.rng)
-      and back.has_no_prompt()
-      and back.list is none
-  }
 }
 
 pub fn App.move(edit self, way: Direction, now: Duration) {
@@ -241,24 +185,6 @@ pub fn App.undo(edit self) {
   @game.undo()
 }
 
-// As with a new maze, moves are only dropped from one that's under way at the second request.
-pub fn App.ask_to_restart(edit self) {
-  spec has_work_to_lose = old @game.moves.size > 0 and not (old @game.robots).are_gathered()
-  claim if has_work_to_lose and old @question != :restart {
-    @continues(old self, old @game.moves) and @question == :restart and @hint is none
-  } else {
-    @continues(old self, []) and @game.robots == @game.puzzle.start and @has_no_prompt()
-  }
-
-  if @game.is_under_way() and @question != :restart {
-    (@hint, @question) = (none, :restart)
-  } else {
-    @clear_prompts()
-    @motion = none
-    @game.restart()
-  }
-}
-
 // Shows a hint, or plays the one that's already on show.
 pub fn App.ask_for_hint(edit self, now: Duration) {
   claim if old @hint is some(shown) {
@@ -284,24 +210,37 @@ pub fn App.next_level(edit self, room: Room) {
   if room.holds_a_maze() and @game.outcome() is not none { @begin(@level + 1, room) }
 }
 
-// Nothing brings back a maze's moves, so one that's under way is only dropped at the second
-// request.
+// Nothing brings back a maze's moves, so those of one that's under way are only dropped at the
+// second request. Returns whether to go ahead, and puts the question on show if not.
+fn App.confirm(edit self, question: Question) -> Bool {
+  if not @game.is_under_way() or @question == question { return true }
+  (@hint, @question) = (none, question)
+  false
+}
+
+pub fn App.ask_to_restart(edit self) {
+  claim if (old self).must_ask(:restart) {
+    @has_only_asked(old self, :restart)
+  } else {
+    @continues(old self, []) and @game.robots == @game.puzzle.start and @has_no_prompt()
+  }
+
+  if not @confirm(:restart) { return }
+  @clear_prompts()
+  @motion = none
+  @game.restart()
+}
+
 pub fn App.ask_for_new_maze(edit self, room: Room) {
-  spec has_work_to_lose = old @game.moves.size > 0 and not (old @game.robots).are_gathered()
   claim if not room.holds_a_maze() {
     identical(self, old self)
-  } else if has_work_to_lose and old @question != :new_maze {
-    @continues(old self, old @game.moves) and @question == :new_maze and @hint is none
+  } else if (old self).must_ask(:new_maze) {
+    @has_only_asked(old self, :new_maze)
   } else {
     @begins(old @level, room) and @has_left(old self) and @has_no_prompt()
   }
 
-  if not room.holds_a_maze() { return }
-  if @game.is_under_way() and @question != :new_maze {
-    (@hint, @question) = (none, :new_maze)
-  } else {
-    @begin(@level, room)
-  }
+  if room.holds_a_maze() and @confirm(:new_maze) { @begin(@level, room) }
 }
 
 pub fn App.can_go_back(self, room: Room) -> Bool {
@@ -318,13 +257,11 @@ pub fn App.can_go_back(self, room: Room) -> Bool {
     and room.holds(left.puzzle.gaps.maze)
 }
 
-// As with a new maze, one that's under way is only left at the second request.
 pub fn App.ask_to_go_back(edit self, room: Room) {
-  spec has_work_to_lose = old @game.moves.size > 0 and not (old @game.robots).are_gathered()
   claim if not (old self).can_go_back(room) {
     identical(self, old self)
-  } else if has_work_to_lose and old @question != :go_back {
-    @continues(old self, old @game.moves) and @question == :go_back and @hint is none
+  } else if (old self).must_ask(:go_back) {
+    @has_only_asked(old self, :go_back)
   } else {
     old @left is some(wanted)
       and @level == wanted.level
@@ -339,10 +276,7 @@ pub fn App.ask_to_go_back(edit self, room: Room) {
   // Going back deals no maze, and earns nothing.
   claim identical(@rng, old @rng) and identical(@progress, old @progress)
 
-  if not @can_go_back(room) { return }
-  if @game.is_under_way() and @question != :go_back {
-    (@hint, @question) = (none, :go_back)
-  } else if @left is some(left) {
+  if @can_go_back(room) and @confirm(:go_back) and @left is some(left) {
     @switch_to(left.level, Game.resume(left.puzzle, [], left.is_hinted))
   }
 }
@@ -374,11 +308,10 @@ pub fn App.select(edit self, step: Int) {
   @list = LevelList { selected: (open.selected + step).clamp(1, @progress.furthest) }
 }
 
-// As with a new maze, one that's under way is only dropped at the second request.
+// This asks first as `confirm` does, but with the list's own question.
 pub fn App.ask_for_selected_level(edit self, room: Room) {
-  spec has_work_to_lose = old @game.moves.size > 0 and not (old @game.robots).are_gathered()
   claim if room.holds_a_maze() and old @list is some(was) {
-    if has_work_to_lose and not was.is_confirming {
+    if (old self).has_work_to_lose() and not was.is_confirming {
       @differs_only_in_list(old self) and @list == LevelList { ..was, is_confirming: true }
     } else {
       @begins(was.selected, room) and @has_left(old self) and @has_no_prompt() and @list is none
