@@ -6,16 +6,12 @@ import ./save_file { SaveFile, Trouble }
 // Practice isn't meant to be saved. A game that has nowhere to go is, so its saves fail.
 pub type Keeper = practice | nowhere | file(SaveFile)
 
-// Keeps the game under XDG_STATE_HOME, or else under HOME. The file is named whole, and not as a
-// name in its folder, so that it may be a link: package.stet lists these same two paths.
+// The usual file, for a run with no options. package.stet lists both of the places that it can be.
 pub fn Keeper.usual() -> Keeper {
-  if settings.path("XDG_STATE_HOME/gather/game") is some(path) {
-    :file(SaveFile.new(path, own_folder: settings.path("XDG_STATE_HOME/gather")))
-  } else if settings.path("HOME/.local/state/gather/game") is some(path) {
-    :file(SaveFile.new(path, own_folder: settings.path("HOME/.local/state/gather")))
-  } else {
-    :nowhere
-  }
+  folder = settings.path("XDG_STATE_HOME/gather")
+    else settings.path("HOME/.local/state/gather")
+    else return :nowhere
+  :file(SaveFile.new("{folder}/game", own_folder: folder))
 }
 
 // Returns the saved game, if there is one.
