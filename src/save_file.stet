@@ -3,6 +3,9 @@
 // A game locks the file itself, so any name for it meets the same lock. A save puts a new file in
 // its place, which is locked before it gets the name. `io.save` can't do that, and would leave a
 // moment in which a second game could take over.
+//
+// A save runs while the game is on show, so its calls on files go through `aside`, except for
+// renaming a draft and removing one that failed. Those of `open` needn't, as there's no screen yet.
 import cores
 import file_details
 import io
@@ -16,6 +19,9 @@ pub type SaveFile {
   own_folder: Path?,  // made if it's missing
   locked: io.File? = none,
   contents: List<u8>? = none,  // what this game last read there or wrote
+
+  // False from a rename until its folder has been synced, since a power cut could still undo it.
+  // Until then, even the same contents are saved again.
   is_durable: Bool = true,
 }
 
@@ -25,6 +31,8 @@ pub data Trouble { message: LogLine, is_taken: Bool = false }
 pub fn SaveFile.new(take path: Path, take own_folder: Path? = none) -> SaveFile {
   SaveFile { path, own_folder }
 }
+
+// Opening
 
 // Takes the file for this game, and changes nothing in it. Returns none if there's no file.
 pub fn SaveFile.open(edit self) -> App? fails Trouble {
@@ -51,26 +59,28 @@ fn SaveFile.load(edit self) -> App? {
   state
 }
 
+// Saving
+
 // After a crash, the file has these contents or the ones before, and never a part of either.
 pub fn SaveFile.save(edit self, contents: [u8]) fails Trouble {
   {
-    is_there = @check_is_mine()
+    is_there = @lock_if_unchanged()
     if is_there and @is_durable and @contents is some(last) and last == contents { return }
     if not is_there and @own_folder is some(folder) { aside(folder, () => io.make_folders(folder)) }
-    @replace(contents, if is_there { :writable } else { :nothing })
+    @write_new_file(contents, if is_there { :writable } else { :nothing })
   } catch io.Error(error) {
     // If a file took the name during the save, this says whose it is.
     if error.reason is :exists {
-      _ = @check_is_mine() catch io.Error(found) { fail @trouble(found) }
+      _ = @lock_if_unchanged() catch io.Error(found) { fail @trouble(found) }
     }
 
     fail @trouble(error)
   }
 }
 
-// Returns false if there's no file. Fails unless it's as this game left it, and locked by this
-// game.
-fn SaveFile.check_is_mine(edit self) -> Bool {
+// Locks the file that has the name now, unless this game already holds it, and returns false if
+// there's none. If it isn't as this game left it, this lets go of it and fails.
+fn SaveFile.lock_if_unchanged(edit self) -> Bool {
   if not (@locked is some(held) and is_at(held, @path)) {
     @locked = aside(@path, () => lock(@path))
   }
@@ -85,12 +95,19 @@ fn SaveFile.check_is_mine(edit self) -> Bool {
   fail changed(@path)
 }
 
-fn SaveFile.replace(edit self, contents: [u8], overwrite: system.Overwrite) {
+// Opens a draft, fills it, gives it the file's name, and syncs the folder.
+fn SaveFile.write_new_file(edit self, contents: [u8], overwrite: system.Overwrite) {
   (target, _folder, draft) = aside(@path, () => open_draft(@path, overwrite))
-  @publish(draft, contents) catch e {
+  {
+    aside(@path, () => fill_draft(draft, contents))
+
+    // On a slow disk, there's been time for another game's file to get the name.
+    _ = @lock_if_unchanged()
+    rename_draft(draft)
+  } catch e {
     // A failing disk may have given it the name all the same, and then it's still this game's.
     if is_at(draft, @path) catch _ { false } {
-      (@locked, @contents, @is_durable) = (draft, contents, false)
+      @adopt_draft(draft, contents)
     } else {
       _ = Disk.unlink(draft.handle)
     }
@@ -98,7 +115,7 @@ fn SaveFile.replace(edit self, contents: [u8], overwrite: system.Overwrite) {
     fail e
   }
 
-  (@locked, @contents, @is_durable) = (draft, contents, false)
+  @adopt_draft(draft, contents)
   aside(@path, () => io.sync_parent(target))
   @is_durable = true
 }
@@ -123,21 +140,28 @@ fn open_draft(path: Path, overwrite: system.Overwrite) -> (Path, system.OpenFile
   (target, folder, draft)
 }
 
-fn SaveFile.publish(edit self, draft: io.File, contents: [u8]) {
-  aside(@path, () => {
-    draft.lock(0s)
-    draft.add(contents)
-    draft.sync()
-  })
+fn fill_draft(draft: io.File, contents: [u8]) {
+  draft.lock(0s)
+  draft.add(contents)
+  draft.sync()
+}
 
-  // On a slow disk, there's been time for another game's file to get the name.
-  _ = @check_is_mine()
+// `aside` wouldn't help here. Under package.stet's limits, Stet checks and makes a rename on this
+// thread in any case, so a disk that hangs in it freezes the screen.
+fn rename_draft(draft: io.File) {
   match Disk.publish(draft.handle, even_if_canceled: true, stays_open: true) {
     :done => {}
     :failed(reason) => fail draft.error(reason)
     else => fail draft.error(:other)
   }
 }
+
+// Holds a draft that has got the name, and lets go of the file that had it.
+fn SaveFile.adopt_draft(edit self, take draft: io.File, contents: [u8]) {
+  (@locked, @contents, @is_durable) = (draft, contents, false)
+}
+
+// Locking
 
 // Opens and locks the file that has this name, or returns none if there isn't one.
 fn lock(path: Path) -> io.File? {
@@ -189,8 +213,10 @@ fn is_at(file: io.File, path: Path) -> Bool {
   aside(path, () => io.stat(path) is some(named) and named.is_same_file(file.stat()))
 }
 
+// What can go wrong
+
 // Has another thread make `f`'s calls on files, so that a disk that hangs doesn't freeze the
-// screen.
+// screen. A file still closes on the screen's thread, where it's dropped.
 fn aside<R: Owned>(path: Path, f: concurrent fn() -> R fails io.Error | Trouble) -> R {
   cores.without_blocking(f) catch cores.Interrupted(_) { fail io.error(path, :canceled) }
 }
