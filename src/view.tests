@@ -1,5 +1,6 @@
 // A Session runs the view with no terminal.
 import random
+import ./animation { celebration_time, frame_time, slide_time }
 import ./contrast
 import ./helpers { best_finish, letter_of, letters_of, the_eleven, the_nine, the_ten, typed }
 import ./picture { Grid, Picture, Place }
