@@ -51,44 +51,47 @@ fn levels_on_show(selected: Level, furthest: Level, lines: Int) -> (Level, Level
   (first, first + count - 1)
 }
 
+data Row { level: Level, best: Finish?, is_selected: Bool }
+type RowWording = full | short | tight | only_stars
+
 fn draw_rows(edit frame: Frame, reached: Progress, selected: Level) {
   (first, last) = levels_on_show(selected, reached.furthest, frame.rows - lines_around_rows)
   rows = List.filled_by(last - first + 1, passed => {
     level = first + passed
-    row_wordings(level, reached.best.get(level), level == selected)
+    Row { level, best: reached.best.get(level), is_selected: level == selected }
   })
 
-  // The rows are worded alike. Only one that's too long even for the tightest wording does without
-  // its moves and count.
-  var wording = 0
-  while wording < tightest_wording
-      and rows.any(row => tui.row_width(row[wording]) > frame.columns) {
-    wording += 1
-  }
-
-  fitted = rows.map(row => first_that_fits(row[wording..], frame.columns) else [])
+  // The rows are worded alike. Only one that's still too long does without its moves and count.
+  wording = shared_wording(rows, frame.columns)
+  fitted = rows.map(
+    row => first_that_fits([row.runs(wording), row.runs(:only_stars)], frame.columns) else []
+  )
   width = fitted.map(runs => tui.row_width(runs)).max() else panic("the selected row is on show")
   for index, runs in fitted { frame.put_row((frame.columns - width) / 2, 2 + index, runs) }
 }
 
-// The last of a row's wordings that has all of its numbers.
-const tightest_wording = 2
+fn shared_wording(rows: [Row], width: Int) -> RowWording {
+  for wording in [RowWording.full, :short] {
+    if rows.all(row => tui.row_width(row.runs(wording)) <= width) { return wording }
+  }
 
-fn row_wordings(level: Level, best: Finish?, is_selected: Bool) -> Wordings {
-  marker = if is_selected { ">" } else { " " }
-  stars = star_row(best?.stars else 0)
-  moves = best.map(finish => "{finish.moves}/{finish.to_beat}") else ""
-  [
-    "{marker} Level {level}  {stars}  {moves}",
-    "{marker} L{level}  {stars}  {moves}",
-    "{marker}L{level} {stars} {moves}",
-    "{marker}L{level} {stars}",
-  ].map(text => row_runs(text.trim_end(), is_selected))
+  :tight
 }
 
-fn row_runs(text: Str, is_selected: Bool) -> List<Run> {
-  color = if is_selected { palette.gold } else { palette.text }
-  [Run { text, style: Style { color, background: palette.night, reverse: is_selected } }]
+fn Row.runs(self, wording: RowWording) -> List<Run> {
+  marker = if @is_selected { ">" } else { " " }
+  stars = star_row(@best?.stars else 0)
+  moves = @best.map(finish => "{finish.moves}/{finish.to_beat}") else ""
+  text = match wording {
+    :full => "{marker} Level {@level}  {stars}  {moves}"
+    :short => "{marker} L{@level}  {stars}  {moves}"
+    :tight => "{marker}L{@level} {stars} {moves}"
+    :only_stars => "{marker}L{@level} {stars}"
+  }
+
+  color = if @is_selected { palette.gold } else { palette.text }
+  style = Style { color, background: palette.night, reverse: @is_selected }
+  [Run { text: text.trim_end(), style }]
 }
 
 fn list_message(list: LevelList) -> Wordings {

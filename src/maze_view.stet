@@ -81,7 +81,7 @@ fn draw_text(edit frame: Frame, state: App, room: Room, is_unsaved: Bool) {
 
 fn score(state: App) -> Wordings {
   level = bold("{state.level}", palette.text)
-  (moves, to_beat) = (moves_made(state.game), count_to_beat(state.game))
+  (moves, to_beat) = (styled_moves(state.game), styled_count(state.game))
   stacks = bold("{state.game.robots.stacks().size}", palette.text)
   [
     [
@@ -100,15 +100,15 @@ fn score(state: App) -> Wordings {
   ]
 }
 
-fn moves_made(played: Game) -> Run {
+fn styled_moves(played: Game) -> Run {
   made = played.moves.size
   bold("{made}", if made > played.puzzle.count_to_beat() { palette.warning } else { palette.text })
 }
 
-fn count_to_beat(played: Game) -> Run { bold("{played.puzzle.count_to_beat()}", palette.gold) }
+fn styled_count(played: Game) -> Run { bold("{played.puzzle.count_to_beat()}", palette.gold) }
 
 fn moves_of_count(played: Game) -> List<Run> {
-  [moves_made(played), plain("/"), count_to_beat(played)]
+  [styled_moves(played), plain("/"), styled_count(played)]
 }
 
 // Puts a notice after each wording.
@@ -118,38 +118,8 @@ fn noted(wordings: Wordings, notice: Str) -> Wordings {
 
 fn message(state: App, room: Room) -> Wordings {
   if verdict(state.game) is some(words) { return all_bold(words, palette.gold) }
-  if state.question == :new_maze {
-    return all_bold(
-      [
-        "Press n again to drop this maze, or just play on.",
-        "Press n again to drop this maze.",
-        "n again drops it",
-      ],
-      palette.warning,
-    )
-  }
-
-  if state.question == :restart {
-    return all_bold(
-      [
-        "Press r again to restart and lose your moves, or just play on.",
-        "Press r again to restart.",
-        "r again restarts",
-      ],
-      palette.warning,
-    )
-  }
-
-  // Nobody is asked to press a key that would do nothing.
-  if state.question == :go_back and state.can_go_back(room) {
-    return all_bold(
-      [
-        "Press b again to go back and lose your moves, or just play on.",
-        "Press b again to go back.",
-        "b again goes back",
-      ],
-      palette.warning,
-    )
+  if question_on_show(state, room) is some(question) {
+    return all_bold(question_texts(question), palette.warning)
   }
 
   if state.hint is some(hint) {
@@ -168,26 +138,57 @@ fn message(state: App, room: Room) -> Wordings {
   ]
 }
 
+// Nobody is asked to press a key that would do nothing.
+fn question_on_show(state: App, room: Room) -> Question? {
+  if state.question == :go_back and not state.can_go_back(room) { none } else { state.question }
+}
+
+fn question_texts(question: Question) -> List<Text> {
+  match question {
+    :new_maze => [
+      "Press n again to drop this maze, or just play on.",
+      "Press n again to drop this maze.",
+      "n again drops it",
+    ]
+    :restart => [
+      "Press r again to restart and lose your moves, or just play on.",
+      "Press r again to restart.",
+      "r again restarts",
+    ]
+    :go_back => [
+      "Press b again to go back and lose your moves, or just play on.",
+      "Press b again to go back.",
+      "b again goes back",
+    ]
+  }
+}
+
 fn verdict(played: Game) -> List<Text>? {
-  (made, to_beat) = (played.moves.size, played.puzzle.count_to_beat())
-  (comparison, brief) = match try played.outcome() {
-    :beaten => ("You beat the count by {to_beat - made}!", "Beat it by {to_beat - made}!")
-    :matched => ("You matched the count.", "Matched it.")
-    :over => ("That's {made - to_beat} over the count.", "{made - to_beat} over.")
+  finish = try played.finish()
+  margin = (finish.to_beat - finish.moves).abs()
+  (full, brief, briefest) = match try played.outcome() {
+    :beaten => ("You beat the count by {margin}!", "Beat it by {margin}!", "Beat by {margin}!")
+    :matched => ("You matched the count.", "Matched it.", "Matched it.")
+    :over => ("That's {margin} over the count.", "{margin} over.", "{margin} over.")
   }
 
-  gathered = "Gathered in {made.with_noun("move", "moves")}!"
-  stars = star_row((try played.finish()).stars)
-  [
-    "{gathered} {comparison}",
-    "{gathered} {brief}",
-    "Gathered! {brief}",
-    brief,
-    brief.replace(" it by", " by"),
-  ].map(words => "{words} {stars}")
+  gathered = "Gathered in {finish.moves.with_noun("move", "moves")}!"
+  ["{gathered} {full}", "{gathered} {brief}", "Gathered! {brief}", brief, briefest].map(
+    words => "{words} {star_row(finish.stars)}"
+  )
 }
 
 fn key_list(played: Game, can_go_back: Bool) -> Wordings {
+  without_back = maze_keys(played, has_back: false)
+  if not can_go_back { return key_wordings(without_back) }
+
+  // b is only left out if there's no room for the letters even without a margin.
+  keys = maze_keys(played, has_back: true)
+  key_wordings(keys) + all_bold([bare_keys(keys), bare_keys(without_back)], palette.text)
+}
+
+// Returns each key with its action.
+fn maze_keys(played: Game, has_back: Bool) -> List<(Str, Str)> {
   var keys: List<(Str, Str)> = if played.outcome() is none {
     [("←↑↓→", "move"), ("h", "hint")]
   } else {
@@ -195,11 +196,9 @@ fn key_list(played: Game, can_go_back: Bool) -> Wordings {
   }
 
   keys.extend([("u", "undo"), ("r", "restart"), ("n", "new maze")])
-  if can_go_back { keys.push(("b", "back")) }
+  if has_back { keys.push(("b", "back")) }
   keys.extend([("l", "levels"), ("q", "quit")])
-  if not can_go_back { return key_wordings(keys) }
-
-  // b is only left out if there's no room for the letters even without a margin.
-  letters = keys.map(((key, _)) => key).join(" ")
-  key_wordings(keys) + all_bold([letters, letters.replace(" b", "")], palette.text)
+  keys
 }
+
+fn bare_keys(keys: [(Str, Str)]) -> Text { keys.map(((key, _)) => key).join(" ") }

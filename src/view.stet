@@ -4,7 +4,7 @@ part maze_view, list_view, small_view, wordings
 import extra/term_ui as ui
 import extra/tui { Color, Frame, Key, Run, Style }
 import ./animation
-import ./app { App, LevelList }
+import ./app { App, LevelList, Question }
 import ./board { Layout, Slide }
 import ./game { Finish, Game, max_stars }
 import ./levels { Level, Room }
