@@ -1,52 +1,12 @@
 // Compares the screen, after each key, with a model that's written from the rules alone.
 import extra/tui { Frame }
-import ./helpers { best_finish, letter_of }
+import ./actions { Action, Actions, Window, key_for, size_of }
+import ./helpers { best_finish }
 import ./maze { Direction }
 import ./picture { Grid, Picture }
 import ./player { Player, keys_on_show, numbers_in, rows_in }
 
-type Width = Int where 17 <= it <= 80
-type TooFewColumns = Int where 0 <= it < 17
-type TooFewLines = Int where 0 <= it < 10
-
-type Window =
-  | too_small
-  | smallest
-  | narrow
-  | short
-  | usual
-  | large
-  | strip(Width)
-  | too_narrow(TooFewColumns)
-  | too_short(TooFewLines)
-
-table size_of(window: Window) -> (Int, Int) {
-  :too_small         => (24, 9)
-  :smallest          => (17, 10)
-  :narrow            => (22, 30)
-  :short             => (80, 10)
-  :usual             => (80, 24)
-  :large             => (110, 34)
-  :strip(width)      => (width, 12)
-  :too_narrow(width) => (width, 24)
-  :too_short(height) => (80, height)
-}
-
-type Action =
-  | arrow(Direction)
-  | undo
-  | restart
-  | hint
-  | new_maze
-  | back
-  | enter
-  | list
-  | escape
-  | other_key
-  | resize(Window)
-  | follow_hints
-
-type Actions = List<Action> where it.size <= 24
+// The rules
 
 data Earned { stars: Int, moves: Int, to_beat: Int }
 data Left { level: Int, to_beat: Int, start: Picture, is_hinted: Bool }
@@ -138,33 +98,39 @@ fn Model.rewind(edit self, moves: Int) {
   (@hint, @asked) = (none, none)
 }
 
+// There's nothing to lose, or I've already been asked.
+fn Model.may_drop_moves(self, was_asked: Bool) -> Bool {
+  @trail.size == 1 or @is_gathered() or was_asked
+}
+
+fn Model.goes_ahead_or_asks(edit self, key: Char) -> Bool {
+  goes_ahead = @may_drop_moves(@asked == key)
+  if not goes_ahead { (@hint, @asked) = (none, key) }
+  goes_ahead
+}
+
 // Does it in both the program and the model, and compares them.
 fn Model.act(edit self, edit player: Player, action: Action) {
-  if @selected is some(selected) and key_for(action) is some(key) {
-    player.press(key)
-    if @can_see_any_maze() { @act_in_list(edit player, action, selected) }
-  } else {
-    @act_in_maze(edit player, action)
+  if key_for(action) is some(key) { player.press(key) }
+  match action {
+    :resize(window) => {
+      @window = size_of(window)
+      player.session.resize(@window)
+    }
+    :follow_hints => while @can_see()
+        and @selected is none
+        and player.state.game.hint() is some(way) {
+      @act(edit player, :arrow(way))
+    }
+    else => if @selected is some(selected) {
+      if @can_see_any_maze() { @act_in_list(edit player, action, selected) }
+    } else {
+      @act_in_maze(edit player, action)
+    }
   }
 
   @check(player.look(0s), player.state.game.hints_to_finish())
   expect player.state.game.moves.size == @trail.size - 1
-}
-
-fn key_for(action: Action) -> Str? {
-  match action {
-    :arrow(way) => letter_of(way)
-    :undo => "u"
-    :restart => "r"
-    :hint => "h"
-    :new_maze => "n"
-    :back => "b"
-    :enter => "\r"
-    :list => "l"
-    :escape => "\x1b"
-    :other_key => "x \t"
-    :resize(_) | :follow_hints => none
-  }
 }
 
 fn Model.act_in_list(edit self, edit player: Player, action: Action, selected: Int) {
@@ -173,7 +139,7 @@ fn Model.act_in_list(edit self, edit player: Player, action: Action, selected: I
     :arrow(:up) => if selected > 1 { @selected = selected - 1 }
     :arrow(:down) => if selected < @furthest() { @selected = selected + 1 }
     :list | :escape => @selected = none
-    :enter => if @trail.size == 1 or @is_gathered() or was_asked {
+    :enter => if @may_drop_moves(was_asked) {
       @begin(edit player, selected)
     } else {
       @is_asked_in_list = true
@@ -184,75 +150,27 @@ fn Model.act_in_list(edit self, edit player: Player, action: Action, selected: I
 
 fn Model.act_in_maze(edit self, edit player: Player, action: Action) {
   match action {
-    :arrow(way) => {
-      player.press(letter_of(way))
-      if @can_see() { @move(way) }
-    }
-    :undo => {
-      player.press("u")
-      if @can_see() { @rewind(@trail.size - 2) }
-    }
-    :restart => {
-      player.press("r")
-      if @can_see() {
-        if @trail.size == 1 or @is_gathered() or @asked == 'r' {
-          @rewind(0)
-        } else {
-          (@hint, @asked) = (none, 'r')
-        }
+    :arrow(way) => if @can_see() { @move(way) }
+    :undo => if @can_see() { @rewind(@trail.size - 2) }
+    :restart => if @can_see() and @goes_ahead_or_asks('r') { @rewind(0) }
+    :hint => if @can_see() and not @is_gathered() {
+      if @hint is some(way) {
+        @move(way)
+      } else {
+        (@hint, @asked, @is_hinted) = (player.state.game.hint(), none, true)
       }
     }
-    :hint => {
-      player.press("h")
-      if @can_see() and not @is_gathered() {
-        if @hint is some(way) {
-          @move(way)
-        } else {
-          (@hint, @asked, @is_hinted) = (player.state.game.hint(), none, true)
-        }
-      }
+    :new_maze => if @can_see_any_maze() and @goes_ahead_or_asks('n') { @begin(edit player, @level) }
+    :back => if @can_see_both() and @goes_ahead_or_asks('b') and @left is some(left) {
+      @return_to(left)
     }
-    :new_maze => {
-      player.press("n")
-      if @can_see_any_maze() {
-        if @trail.size == 1 or @is_gathered() or @asked == 'n' {
-          @begin(edit player, @level)
-        } else {
-          (@hint, @asked) = (none, 'n')
-        }
-      }
-    }
-    :back => {
-      player.press("b")
-      if @can_see_both() and @left is some(left) {
-        if @trail.size == 1 or @is_gathered() or @asked == 'b' {
-          @return_to(left)
-        } else {
-          (@hint, @asked) = (none, 'b')
-        }
-      }
-    }
-    :enter => {
-      player.press("\r")
-      if @can_see_any_maze() and @is_gathered() { @begin(edit player, @level + 1) }
-    }
-    :list => {
-      player.press("l")
-      if @can_see_any_maze() { @selected = @level }
-    }
-    :escape => player.press("\x1b")
-    :other_key => player.press("x \t")
-    :resize(window) => {
-      @window = size_of(window)
-      player.session.resize(@window)
-    }
-    :follow_hints => while @can_see()
-        and @selected is none
-        and player.state.game.hint() is some(way) {
-      @act(edit player, :arrow(way))
-    }
+    :enter => if @can_see_any_maze() and @is_gathered() { @begin(edit player, @level + 1) }
+    :list => if @can_see_any_maze() { @selected = @level }
+    :escape | :other_key | :resize(_) | :follow_hints => {}
   }
 }
+
+// What the screen has to show
 
 // A line is given in full if there's room. However it's shortened, it keeps the words that matter,
 // and shows no number but the true ones.
@@ -396,6 +314,8 @@ fn Model.check_verdict(self, shown: Str) {
   }
 }
 
+// The tests
+
 fn play_against_model(seed: u64, window: Window, actions: [Action]) {
   var player = Player.new(size: size_of(window), seed: seed)
   var model = Model(edit player, size_of(window), 1)
@@ -512,24 +432,4 @@ test "the score, the message and the keys are true and complete at every width" 
   )
   widths: List<Action> = List.filled_by(64, extra => :resize(:strip(17 + extra)))
   play_against_model(1, :smallest, lead_in + widths)
-}
-
-test "wherever I've got to, the bytes 8 and 127 do just what u does" (actions: Actions) {
-  var by_letter = Player.new(), by_backspace = Player.new()
-  backspace = each("\x08", "\x7f")
-  for action in [Action.arrow(:right)] + actions + [:undo] {
-    if action is :resize(window) {
-      by_letter.session.resize(size_of(window))
-      by_backspace.session.resize(size_of(window))
-    }
-
-    keys = if action is :follow_hints {
-      "hh".repeat(by_letter.state.game.hints_to_finish())
-    } else {
-      "{key_for(action) else ""}"
-    }
-
-    expect by_backspace.press(keys.replace("u", backspace)) == by_letter.press(keys)
-    expect by_backspace.state.game.moves == by_letter.state.game.moves
-  }
 }

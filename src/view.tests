@@ -1,4 +1,5 @@
 import random
+import ./actions { Action, Actions, key_for, size_of }
 import ./animation { celebration_time, frame_time, slide_time }
 import ./contrast
 import ./helpers { best_finish, letter_of, letters_of, the_eleven, the_nine, the_ten }
@@ -656,4 +657,24 @@ test "each robot keeps a color of its own, a stack wears one of its robots', and
 test "robots of every size keep their colors" {
   size = each((25, 12), (37, 16), (49, 20), (61, 24), (85, 32))
   play_following_colors(Player.new(size: size), five_moves)
+}
+
+test "wherever I've got to, the bytes 8 and 127 do just what u does" (actions: Actions) {
+  var by_letter = Player.new(), by_backspace = Player.new()
+  backspace = each("\x08", "\x7f")
+  for action in [Action.arrow(:right)] + actions + [:undo] {
+    if action is :resize(window) {
+      by_letter.session.resize(size_of(window))
+      by_backspace.session.resize(size_of(window))
+    }
+
+    keys = if action is :follow_hints {
+      "hh".repeat(by_letter.state.game.hints_to_finish())
+    } else {
+      "{key_for(action) else ""}"
+    }
+
+    expect by_backspace.press(keys.replace("u", backspace)) == by_letter.press(keys)
+    expect by_backspace.state.game.moves == by_letter.state.game.moves
+  }
 }
