@@ -64,3 +64,7 @@ pub fn numbers_in(line: Str) -> List<Int> {
 pub fn keys_on_show(frame: Frame) -> Text {
   frame.runs()[frame.rows - 1].filter(run => run.style.bold).map(run => run.text).join("").trim()
 }
+
+pub fn hinted_way(screen: Str) -> Direction? {
+  Direction.all.first_where(way => screen.contains("Hint: {way.name}"))
+}
