@@ -51,14 +51,16 @@ fn levels_on_show(selected: Level, furthest: Level, lines: Int) -> (Level, Level
   (first, first + count - 1)
 }
 
-data Row { level: Level, best: Finish?, is_selected: Bool }
+// `moves` is the best result's moves and count, as in "9/10", or empty if there's no result.
+data Row { level: Level, stars: Text, moves: Text, is_selected: Bool }
+
 type RowWording = full | short | tight | only_stars
 
 fn draw_rows(edit frame: Frame, reached: Progress, selected: Level) {
   (first, last) = levels_on_show(selected, reached.furthest, frame.rows - lines_around_rows)
   rows = List.filled_by(last - first + 1, passed => {
     level = first + passed
-    Row { level, best: reached.best.get(level), is_selected: level == selected }
+    Row.new(level, reached.best.get(level), level == selected)
   })
 
   // The rows are worded alike. Only one that's still too long does without its moves and count.
@@ -78,15 +80,18 @@ fn shared_wording(rows: [Row], width: Int) -> RowWording {
   :tight
 }
 
+fn Row.new(level: Level, best: Finish?, is_selected: Bool) -> Row {
+  moves = best.map(finish => "{finish.moves}/{finish.to_beat}") else ""
+  Row { level, stars: star_row(best?.stars else 0), moves, is_selected }
+}
+
 fn Row.runs(self, wording: RowWording) -> List<Run> {
   marker = if @is_selected { ">" } else { " " }
-  stars = star_row(@best?.stars else 0)
-  moves = @best.map(finish => "{finish.moves}/{finish.to_beat}") else ""
   text = match wording {
-    :full => "{marker} Level {@level}  {stars}  {moves}"
-    :short => "{marker} L{@level}  {stars}  {moves}"
-    :tight => "{marker}L{@level} {stars} {moves}"
-    :only_stars => "{marker}L{@level} {stars}"
+    :full => "{marker} Level {@level}  {@stars}  {@moves}"
+    :short => "{marker} L{@level}  {@stars}  {@moves}"
+    :tight => "{marker}L{@level} {@stars} {@moves}"
+    :only_stars => "{marker}L{@level} {@stars}"
   }
 
   color = if @is_selected { palette.gold } else { palette.text }
