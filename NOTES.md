@@ -52,10 +52,9 @@
 - An arrow, an undo or a hint cancels the question of `r`, `n` or `b`, and each of those three
   replaces another's. The list's question is separate: any key but Enter cancels it, and then does
   what it always does there.
-- `b` works if I've left a maze, the list is closed and the window can show both mazes. It's among
-  the keys exactly then, unless even its letter doesn't fit. Otherwise it does nothing, and any hint
-  or question stays, though its own is hidden. A save from before there was `b` has no maze to go
-  back to.
+- `b` is among the keys exactly when it works, unless even its letter doesn't fit. While it doesn't
+  work, its question is hidden, and pressing it leaves any hint, and the question of `r`, `n` or
+  `b`. A save from before there was `b` has no maze to go back to.
 
 ### Small windows
 - A maze is made for the window as it is then, but never under 4 by 3 squares. That goes for the
